@@ -1,0 +1,50 @@
+fn ride(edit bicycle: Bicycle, ticks: Int, is_pedaling: Bool) {
+  for _ in 0..ticks { bicycle.tick(is_pedaling) }
+}
+
+test "a second of pedaling spins the wheel, lights the lamp and tires the rider" {
+  var bicycle = Bicycle()
+  ride(edit bicycle, 100, true)
+  expect bicycle.speed / fps == 10
+  expect 70 <= bicycle.brightness <= 73
+  expect bicycle.legs() == 88
+}
+
+test "the flywheel coasts, and the lamp goes out when it stops" {
+  var bicycle = Bicycle()
+  ride(edit bicycle, 200, true)
+  ride(edit bicycle, 200, false)
+  expect bicycle.speed > 10 * fps
+  ride(edit bicycle, 1000, false)
+  expect bicycle.speed == 0 and bicycle.brightness == 0
+}
+
+test "one long rest restores the legs, and the same time in short ones doesn't" {
+  var rester = Bicycle(), tapper = Bicycle()
+  ride(edit rester, 300, true)
+  ride(edit rester, 300, false)
+  for _ in 0..10 {
+    ride(edit tapper, 30, true)
+    ride(edit tapper, 30, false)
+  }
+
+  expect tapper.legs() == 65
+  expect rester.legs() == 87
+}
+
+test "a rider who never rests gets a cramp, which passes even if the button is still held" {
+  var bicycle = Bicycle()
+  ride(edit bicycle, 869, true)
+  expect not bicycle.has_cramp
+  ride(edit bicycle, 2, true)
+  expect bicycle.has_cramp and not bicycle.is_pushing
+  ride(edit bicycle, 300, true)
+  expect bicycle.has_cramp
+  ride(edit bicycle, 30, true)
+  expect bicycle.is_pushing
+}
+
+expect glow_at(0) == 0
+expect glow_at(11 * fps) == 75
+expect glow_at(22 * fps) == 100
+expect glow_at(top_speed) == 100
