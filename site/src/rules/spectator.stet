@@ -1,0 +1,84 @@
+// A spectator watches, dozes and perhaps leaves, and remembers what they were there for.
+import ./tastes { Impression, Sight, Tastes }
+
+// A nap lasts for this many looks, which is six seconds.
+const nap_length = 30
+
+pub type Spectator {
+  pub readonly tastes: Tastes,
+  pub readonly goodwill: Int,
+  // These are the looks that they took with their eyes open.
+  pub readonly seen: List<Sight> = [],
+  // These are the scenes in which they nodded off.
+  pub readonly naps: List<Int> = [],
+  // This is the last scene that played while they were in their seat.
+  pub readonly last_scene: Int = 0,
+  drowsiness: Int = 0,
+  nap_left: Int = 0,
+}
+  // Goodwill, and so the decision to leave, comes from their tastes and what they saw, and from
+  // nothing else.
+  claim @goodwill == goodwill_after(@tastes, @seen)
+  // They remember nothing from after their last scene.
+  claim every sight in @seen { 0 <= sight.scene <= @last_scene }
+  claim every scene in @naps { 0 <= scene <= @last_scene }
+  claim @last_scene >= 0
+
+// Each sight adds to someone's goodwill or takes from it, and it never exceeds their patience.
+spec fn goodwill_after(tastes: Tastes, seen: [Sight]) -> Int {
+  latest = seen.last() else return tastes.temper.patience
+  before = goodwill_after(tastes, seen[..seen.size - 1])
+  min(before + tastes.judge(latest).goodwill, tastes.temper.patience)
+}
+
+pub fn Spectator.new(tastes: Tastes) -> Spectator {
+  claim not result.has_left() and result.seen.is_empty() and result.last_scene == 0
+
+  Spectator { tastes, goodwill: tastes.temper.patience }
+}
+
+pub fn Spectator.has_left(self) -> Bool { @goodwill <= 0 }
+
+pub fn Spectator.is_asleep(self) -> Bool { @nap_left > 0 }
+
+// What they made of the last thing that they saw.
+pub fn Spectator.impression(self) -> Impression { @tastes.judge(@seen.last() else return :waiting) }
+
+pub fn Spectator.watch(edit self, sight: Sight) {
+  proved require sight.scene >= @last_scene
+
+  // Someone who has left sees nothing more, and never comes back.
+  claim if old @has_left() { identical(self, old self) } else { @last_scene == sight.scene }
+
+  // They see just what's on the screen, and only if they're there and awake.
+  spec is_looking = not old @has_left() and not old @is_asleep()
+  claim @seen == if is_looking { old @seen + [sight] } else { old @seen }
+
+  // Nobody leaves in their sleep, or over something that they had no complaint about.
+  claim if @has_left() and not old @has_left() {
+    is_looking and @tastes.judge(sight).is_complaint()
+  }
+
+  claim @tastes == old @tastes
+
+  if @has_left() { return }
+  @last_scene = sight.scene
+  if @nap_left > 0 {
+    @nap_left -= 1
+    return
+  }
+
+  impression = @tastes.judge(sight)
+  @seen.push(sight)
+  @goodwill = min(@goodwill + impression.goodwill, @tastes.temper.patience)
+  @drowsiness = max(@drowsiness + impression.drowsiness, 0)
+  if @goodwill > 0 and @drowsiness >= nods_off_at(@tastes) {
+    @drowsiness = 0
+    @nap_left = nap_length
+    @naps.push(sight.scene)
+  }
+}
+
+fn nods_off_at(tastes: Tastes) -> Int {
+  if tastes.is_sleepy { 45 } else { 130 }
+}

@@ -1,0 +1,38 @@
+const critic = Tastes { favorite: :speech, bugbear: :kiss, pace: :exacting, temper: :prickly }
+
+const rushed = Sight { scene: 0, kind: :speech, is_card: false, speed: 25_000, brightness: 100 }
+const perfect = Sight { ..rushed, speed: 15_000 }
+const dragging = Sight { ..rushed, speed: 10_000 }
+
+fn look(edit spectator: Spectator, sight: Sight, times: Int) {
+  for _ in 0..times { spectator.watch(sight) }
+}
+
+test "a prickly spectator leaves at the twentieth rushed look, and a saintly one stays" {
+  var prickly = Spectator(critic), saintly = Spectator(Tastes { ..critic, temper: :saintly })
+  look(edit prickly, rushed, 19)
+  expect not prickly.has_left()
+  look(edit prickly, rushed, 1)
+  look(edit saintly, rushed, 20)
+  expect prickly.has_left() and not saintly.has_left()
+
+  look(edit prickly, Sight { ..perfect, scene: 1 }, 50)
+  expect prickly.has_left() and prickly.last_scene == 0 and prickly.seen.size == 20
+}
+
+test "a good stretch wins goodwill back, but it can't be saved up" {
+  var spectator = Spectator(critic)
+  look(edit spectator, rushed, 10)
+  look(edit spectator, perfect, 5)
+  expect spectator.goodwill == 130
+  look(edit spectator, perfect, 100)
+  expect spectator.goodwill == 200
+}
+
+test "a sleepy spectator nods off at a dragging scene, and holds nothing against you while asleep" {
+  var spectator = Spectator(Tastes { ..critic, is_sleepy: true })
+  look(edit spectator, dragging, 15)
+  expect spectator.is_asleep() and spectator.naps == [0] and spectator.goodwill == 50
+  look(edit spectator, Sight { ..rushed, speed: 0, brightness: 0 }, 30)
+  expect not spectator.is_asleep() and spectator.goodwill == 50
+}

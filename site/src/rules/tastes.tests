@@ -1,0 +1,37 @@
+const romantic = Tastes { favorite: :kiss, bugbear: :speech, pace: :leisurely, eyes: :weak }
+const rascal = Tastes { favorite: :chase, bugbear: :kiss, pace: :brisk, eyes: :keen }
+
+fn sight(kind: Kind, speed: Speed, brightness: Percent = 100) -> Sight {
+  Sight { scene: 0, kind, is_card: false, speed, brightness }
+}
+
+test "the same sight strikes people differently" {
+  expect romantic.judge(sight(:kiss, 10_000)) == :delighted
+  expect rascal.judge(sight(:kiss, 10_000)) == :bored
+
+  expect romantic.judge(sight(:kiss, 16_000)) == :too_fast
+  expect rascal.judge(sight(:kiss, 16_000)) == :tickled
+
+  expect romantic.judge(sight(:chase, 19_000)) == :content
+  expect rascal.judge(sight(:chase, 19_000)) == :too_slow
+
+  expect romantic.judge(sight(:sunset, 6000, brightness: 48)) == :too_dark
+  expect rascal.judge(sight(:sunset, 6000, brightness: 48)) == :pleased
+}
+
+test "both ends of a scene's range are in it" {
+  expect romantic.judge(sight(:kiss, 12_000)) == :delighted
+  expect romantic.judge(sight(:kiss, 12_001)) == :too_fast
+  expect rascal.judge(sight(:chase, 22_000)) == :delighted
+  expect rascal.judge(sight(:chase, 21_999)) == :too_slow
+}
+
+test "a title card may go at any speed, so long as it moves" {
+  expect rascal.judge(Sight { ..sight(:chase, 3000, brightness: 5), is_card: true }) == :waiting
+  expect rascal.judge(Sight { ..sight(:chase, 1999), is_card: true }) == :stalled
+}
+
+test "every kind of scene has a speed that's bright enough for the weakest eyes" {
+  kind = each(Kind.all)
+  expect bicycle.glow_at((kind.fastest - 1) * fps) >= Eyes.weak.needs
+}
