@@ -16,7 +16,7 @@ const fresh_legs = 100_000
 const strongest_push = 125
 const weakest_push = 85
 const friction = 8
-const effort = 115
+const effort = 80
 const fastest_recovery = 105
 
 // Legs recover only once they've been still for a moment, and then faster and faster. So one long

@@ -6,8 +6,8 @@ test "a second of pedaling spins the wheel, lights the lamp and tires the rider"
   var bicycle = Bicycle()
   ride(edit bicycle, 100, true)
   expect bicycle.speed / fps == 10
-  expect 70 <= bicycle.brightness <= 73
-  expect bicycle.legs() == 88
+  expect bicycle.brightness == 74
+  expect bicycle.legs() == 92
 }
 
 test "the flywheel coasts, and the lamp goes out when it stops" {
@@ -28,13 +28,13 @@ test "one long rest restores the legs, and the same time in short ones doesn't" 
     ride(edit tapper, 30, false)
   }
 
-  expect tapper.legs() == 65
-  expect rester.legs() == 87
+  expect tapper.legs() == 76
+  expect rester.legs() == 98
 }
 
 test "a rider who never rests gets a cramp, which passes even if the button is still held" {
   var bicycle = Bicycle()
-  ride(edit bicycle, 869, true)
+  ride(edit bicycle, 1249, true)
   expect not bicycle.has_cramp
   ride(edit bicycle, 2, true)
   expect bicycle.has_cramp and not bicycle.is_pushing

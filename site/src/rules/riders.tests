@@ -1,0 +1,52 @@
+// Ways of riding, for tests that play a whole show.
+import ./bicycle { fps }
+import ./show { Show }
+import ./studio { FilmNumber, Length, compose }
+import ./villagers { villagers }
+
+pub type Rider =
+  // Never touches the pedals.
+  | idler
+  // Never lets go.
+  | sprinter
+  // Taps to hold the middle of each scene's range.
+  | tapper
+  // Pedals to the top of the range and coasts to the bottom, and looks ahead to the next scene.
+  | planner
+
+// A rider decides about as often as a person can.
+const decision_ms = 150
+
+pub fn opening_night(number: FilmNumber, length: Length) -> Show {
+  Show(compose(number, length), villagers.map(villager => villager.tastes))
+}
+
+pub fn play(number: FilmNumber, length: Length, rider: Rider) -> Show {
+  var show = opening_night(number, length)
+  while not show.is_over() {
+    is_pedaling = rider.wants_to_pedal(show)
+    for _ in 0..decision_ms / 10 { show.run(10, is_pedaling) }
+  }
+
+  show
+}
+
+fn Rider.wants_to_pedal(self, show: Show) -> Bool {
+  kind = show.reel.scene().kind
+  match self {
+    :idler => false
+    :sprinter => true
+    :tapper => show.bicycle.speed < (kind.slowest + kind.fastest) * fps / 2
+    :planner => plans_to_pedal(show)
+  }
+}
+
+fn plans_to_pedal(show: Show) -> Bool {
+  scene = show.reel.scene()
+  next = show.reel.film.scenes.get(show.reel.scene_index + 1) else scene
+  frames_left = scene.end - show.reel.frame
+  if next.kind.fastest < scene.kind.slowest and frames_left < scene.kind.slowest { return false }
+
+  target = if show.bicycle.is_pushing { scene.kind.fastest - 1 } else { scene.kind.slowest }
+  show.bicycle.speed < target * fps + 300
+}

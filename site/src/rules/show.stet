@@ -1,0 +1,102 @@
+// One showing of a film, from the first turn of the pedals until the film or the audience runs out.
+import ./bicycle { Bicycle, Speed, ticks_per_second }
+import ./film { Film }
+import ./reel { Reel }
+import ./spectator { Spectator }
+import ./tastes { Sight, Tastes }
+
+const ms_per_tick = 1000 / ticks_per_second
+
+// The audience looks at the screen five times a second.
+const ticks_per_look = ticks_per_second / 5
+
+// If the browser falls further behind than this, the show doesn't try to catch up.
+const longest_lag_ms = 60
+
+// The wheel's speed as a frame went through, which the strip draws.
+pub data Reading { frame: Int, speed: Speed }
+
+pub type Show {
+  pub readonly reel: Reel,
+  pub readonly audience: List<Spectator>,
+  pub readonly bicycle: Bicycle = Bicycle(),
+  pub readonly readings: List<Reading> = [],
+  ticks: Int = 0,
+  lag_ms: Int = 0,
+}
+  // Nobody has been there for a scene that hasn't played yet.
+  claim every spectator in @audience { spectator.last_scene <= @reel.scene_index }
+
+pub fn Show.new(take film: Film, tastes: [Tastes]) -> Show {
+  claim result.reel.frame == 0
+
+  Show { reel: Reel(film), audience: tastes.map(it => Spectator(it)) }
+}
+
+pub fn Show.seated_count(self) -> Int { @audience.count(spectator => not spectator.has_left()) }
+
+pub fn Show.is_over(self) -> Bool { @reel.has_run_out or @seated_count() == 0 }
+
+// What's on the screen now.
+pub fn Show.sight(self) -> Sight {
+  claim result.speed == @bicycle.speed and result.brightness == @bicycle.brightness
+  claim result.scene == @reel.scene_index and result.kind == @reel.film.scenes[result.scene].kind
+
+  scene = @reel.scene()
+  Sight {
+    scene: @reel.scene_index,
+    kind: scene.kind,
+    is_card: scene.is_card(@reel.frame),
+    speed: @bicycle.speed,
+    brightness: @bicycle.brightness,
+  }
+}
+
+// The page calls this once for each picture that it paints. It stops at each new frame of the film,
+// so a slow browser slows the whole show down, and doesn't drop frames.
+pub fn Show.run(edit self, elapsed_ms: Int, is_pedaling: Bool) {
+  claim @reel.frame == old @reel.frame or @reel.frame == old @reel.frame + 1
+  claim @audience.size == old @audience.size
+  claim every seat, spectator in old @audience {
+    if spectator.has_left() { identical(@audience[seat], spectator) }
+  }
+
+  frame = @reel.frame
+  @lag_ms = min(@lag_ms + elapsed_ms, longest_lag_ms)
+  while @lag_ms >= ms_per_tick and @reel.frame == frame and not @is_over() {
+    @lag_ms -= ms_per_tick
+    @tick(is_pedaling)
+  }
+}
+
+fn Show.tick(edit self, is_pedaling: Bool) {
+  claim @reel.frame == old @reel.frame or @reel.frame == old @reel.frame + 1
+  claim @audience.size == old @audience.size
+  claim every seat, before in old @audience { is_fair_step(before, @audience[seat], @sight()) }
+
+  frame = @reel.frame
+  @bicycle.tick(is_pedaling)
+  @reel.turn(@bicycle.speed)
+  if @reel.frame != frame {
+    @readings.push(Reading { frame: @reel.frame, speed: @bicycle.speed })
+  }
+
+  @ticks += 1
+  if @ticks % ticks_per_look == 0 { show_to(edit @audience, @sight()) }
+}
+
+fn show_to(edit audience: List<Spectator>, sight: Sight) {
+  proved require every spectator in audience { spectator.last_scene <= sight.scene }
+
+  for edit spectator in audience { spectator.watch(sight) }
+}
+
+// A spectator keeps their tastes, and sees nothing but what's on the screen. If they leave, their
+// last scene is the one that's playing, and after that nothing about them changes.
+spec fn is_fair_step(before: Spectator, after: Spectator, on_screen: Sight) -> Bool {
+  if before.has_left() { return identical(after, before) }
+
+  after.tastes == before.tastes
+    and (after.seen == before.seen or after.seen == before.seen + [on_screen])
+    and (not after.has_left() or after.last_scene == on_screen.scene)
+}

@@ -1,0 +1,56 @@
+import ./riders { opening_night, play }
+import ./studio { Length }
+
+test "a rider who plans their rests keeps the whole village, at every length" {
+  show = play(each(1, 2, 3), each(Length.all), :planner)
+  expect show.reel.has_run_out and show.seated_count() == 12
+}
+
+test "tapping gets through a short film, but loses most of the village in an epic" {
+  number = each(1, 2, 3)
+  expect play(number, :short, :tapper).seated_count() == 12
+  expect play(number, :epic, :tapper).seated_count() < 6
+}
+
+test "never pedaling, or never stopping, empties the benches before the film ends" {
+  show = play(each(1, 2, 3), :short, each(riders.Rider.idler, riders.Rider.sprinter))
+  expect show.seated_count() == 0 and not show.reel.has_run_out
+}
+
+test "a show that's over stays as it ended" {
+  ended = play(1, :short, :sprinter)
+  var show = copy ended
+  for _ in 0..100 { show.run(16, true) }
+  expect show.reel == ended.reel and show.bicycle == ended.bicycle
+}
+
+test "the show keeps to the clock, whether the screen is fast or slow" {
+  step_ms = each(4, 16, 32)
+  var show = opening_night(1, :short)
+  for _ in 0..4000 / step_ms { show.run(step_ms, true) }
+  expect 396 <= show.ticks <= 400
+}
+
+test "a browser that stutters is still given every frame to paint" (gaps: List<u16>) {
+  var show = opening_night(1, :short), painted: List<Int> = [0]
+  for gap in List.filled(50, u16(1000)) + gaps {
+    show.run(gap, true)
+    if painted.last() != show.reel.frame { painted.push(show.reel.frame) }
+  }
+
+  expect painted.size > 20 and painted == List.filled_by(painted.size, i => i)
+}
+
+test "a spectator watching alone makes the same decisions as in the crowd" {
+  crowd = play(2, :epic, :tapper)
+  for spectator in crowd.audience {
+    var alone = Spectator(spectator.tastes)
+    for sight in spectator.seen {
+      while alone.is_asleep() { alone.watch(Sight { ..sight, speed: 0, brightness: 0 }) }
+      expect not alone.has_left()
+      alone.watch(sight)
+    }
+
+    expect alone.has_left() == spectator.has_left()
+  }
+}
