@@ -19,6 +19,12 @@ pub type Spectator {
   // Goodwill, and so the decision to leave, comes from their tastes and what they saw, and from
   // nothing else.
   claim @goodwill == goodwill_after(@tastes, @seen)
+  // Anyone who has left did so over the last thing that they saw, which was in their last scene.
+  claim if @goodwill <= 0 {
+    @seen.last() is some(sight)
+      and sight.scene == @last_scene
+      and @tastes.judge(sight).is_complaint()
+  }
   // They remember nothing from after their last scene.
   claim every sight in @seen { 0 <= sight.scene <= @last_scene }
   claim every scene in @naps { 0 <= scene <= @last_scene }

@@ -1,0 +1,51 @@
+import ./film { Kind }
+import ./tastes { Tastes }
+
+const critic = Tastes { favorite: :kiss, bugbear: :sunset, pace: :exacting, temper: :prickly }
+
+fn sit_through(edit spectator: Spectator, scene: Int, kind: Kind, fps: Int, looks: Int) {
+  for _ in 0..looks {
+    spectator.watch(Sight { scene, kind, is_card: false, speed: fps * 1000, brightness: 100 })
+  }
+}
+
+test "a review praises the scene that gave most, and faults the one that cost most" {
+  var writer = Spectator(critic)
+  sit_through(edit writer, 0, :speech, fps: 15, looks: 30)
+  sit_through(edit writer, 1, :chase, fps: 15, looks: 8)
+  sit_through(edit writer, 2, :kiss, fps: 10, looks: 20)
+  sit_through(edit writer, 3, :speech, fps: 25, looks: 6)
+
+  // 14 of the 64 looks were faulty, which is 21%.
+  expect review_by(writer) == Review {
+    stars: 3,
+    remarks: [
+      Remark { scene: 2, point: :praise(:delighted) },
+      Remark { scene: 1, point: :complaint(:too_slow) },
+    ],
+  }
+}
+
+test "a brief slip isn't mentioned" {
+  var writer = Spectator(critic)
+  sit_through(edit writer, 0, :speech, fps: 15, looks: 96)
+  sit_through(edit writer, 0, :speech, fps: 25, looks: 4)
+  expect review_by(writer)
+    == Review { stars: 5, remarks: [Remark { scene: 0, point: :praise(:pleased) }] }
+}
+
+test "someone who walks out says nothing of the lovely kiss that came next" {
+  var writer = Spectator(critic)
+  sit_through(edit writer, 0, :speech, fps: 25, looks: 20)
+  sit_through(edit writer, 1, :kiss, fps: 10, looks: 100)
+  expect review_by(writer)
+    == Review { stars: 1, remarks: [Remark { scene: 0, point: :walkout(:too_fast) }] }
+}
+
+test "a nap is mentioned, and costs no stars" {
+  var writer = Spectator(Tastes { ..critic, is_sleepy: true })
+  sit_through(edit writer, 0, :sunset, fps: 7, looks: 20)
+  expect review_by(writer) == Review { stars: 5, remarks: [Remark { scene: 0, point: :nap }] }
+}
+
+expect [5, 6, 12, 13, 22, 23].map(stars_for) == [5, 4, 4, 3, 3, 2]
