@@ -1,0 +1,78 @@
+.dashboard {
+  display: grid;
+  grid-template-columns: 1fr 1fr 1.6fr 1fr 1fr;
+  align-items: center;
+  gap: 8px 24px;
+}
+
+.gauge {
+  display: grid;
+  grid-template-columns: 1fr auto;
+  align-items: baseline;
+  gap: 4px 0;
+  white-space: nowrap;
+}
+
+.gauge span { color: var(--haze) }
+.gauge strong { font-variant-numeric: tabular-nums }
+
+.track {
+  grid-column: 1 / -1;
+  height: 10px;
+  overflow: hidden;
+  border-radius: 5px;
+  background: var(--edge);
+}
+
+.track div {
+  height: 100%;
+  background: var(--fill, var(--cream));
+}
+
+.legs { --fill: var(--green) }
+.lamp { --fill: var(--gold) }
+.audience { --fill: #a9a3f0 }
+
+.low {
+  --fill: var(--red);
+  color: var(--red);
+}
+
+#pedal {
+  height: 52px;
+  margin-bottom: 4px;
+  border: 0;
+  border-radius: 26px;
+  background: var(--gold);
+  box-shadow: 0 4px 0 #9a6a1e;
+  color: #2a1a05;
+  font-size: 1.15rem;
+  font-weight: 700;
+  touch-action: none;
+  user-select: none;
+  -webkit-touch-callout: none;
+}
+
+#pedal.down {
+  translate: 0 4px;
+  background: #ffd58c;
+  box-shadow: none;
+}
+
+@media (width < 700px) {
+  .dashboard {
+    grid-template-columns: repeat(4, 1fr);
+    column-gap: 12px;
+  }
+
+  .gauge {
+    grid-template-columns: 1fr;
+    gap: 0;
+    font-size: 0.85rem;
+  }
+
+  #pedal {
+    grid-area: 2 / 1 / auto / -1;
+    height: 64px;
+  }
+}

@@ -1,0 +1,61 @@
+// The rider's gauges, and the pedal.
+import ./cinema
+import ./rules/bicycle { fps, top_speed }
+
+live speed = cinema.show.bicycle.speed
+live lamp = cinema.show.bicycle.brightness
+live legs = cinema.show.bicycle.legs()
+live has_cramp = cinema.show.bicycle.has_cramp
+live seated = cinema.show.seated_count()
+live seats = cinema.show.audience.size
+
+pub view Dashboard() {
+  <section class="dashboard" aria-label="Bicycle">
+    <Gauge
+      label="Legs"
+      reading={if @has_cramp { "Cramp!" } else { "{@legs}%" }}
+      percent={@legs}
+      class="legs"
+      class.low={@has_cramp or @legs < 25}
+    />
+    <Gauge
+      label="Speed"
+      reading="{@speed / fps} fps"
+      percent={@speed * 100 / top_speed}
+      class="speed"
+    />
+    <Pedal/>
+    <Gauge label="Lamp" reading="{@lamp}%" percent={@lamp} class="lamp"/>
+    <Gauge
+      label="Audience"
+      reading="{@seated} of {@seats}"
+      percent={@seated * 100 / @seats}
+      class="audience"
+    />
+  </section>
+}
+
+view Gauge(label: Str, reading: Str, percent: Int, ...div) {
+  <div class="gauge" ...>
+    <span>{label}</span>
+    <strong>{reading}</strong>
+    <div class="track" aria-hidden="true"><div style.width="{percent}%"></div></div>
+  </div>
+}
+
+view Pedal() {
+  <button
+    id="pedal"
+    class.down={cinema.is_pedaling}
+    disabled={cinema.phase == :over}
+    autofocus
+    on.pointerdown={if event.button == 0 { cinema.press(:pointer(event.id)) }}
+    // With this handler, the button hears the pointer lift even if it has slid off.
+    on.pointermove={}
+    on.pointerup={cinema.release(:pointer(event.id))}
+    on.pointercancel={cinema.release(:pointer(event.id))}
+    on.contextmenu.prevent={}
+  >
+    "Hold to pedal"
+  </button>
+}

@@ -1,0 +1,56 @@
+// Where things stand on the village green, in a wide window and in a narrow one.
+import ./pen { Area, Point }
+
+pub data Layout {
+  width: F64,
+  height: F64,
+  horizon: F64,
+  screen: Area,
+  // This is the ground under the bicycle's pedals.
+  bicycle: Point,
+  bicycle_scale: F64,
+  first_seat: Point,
+  seats_per_row: Int,
+  seat_gap: F64,
+  row_gap: F64,
+}
+
+const wide = Layout {
+  width: 1200,
+  height: 500,
+  horizon: 338,
+  screen: Area { x: 700, y: 28, width: 432, height: 288 },
+  bicycle: (130, 470),
+  bicycle_scale: 1.15,
+  first_seat: (470, 414),
+  seats_per_row: 6,
+  seat_gap: 120,
+  row_gap: 58,
+}
+
+const narrow = Layout {
+  width: 600,
+  height: 620,
+  horizon: 340,
+  screen: Area { x: 84, y: 24, width: 432, height: 288 },
+  bicycle: (72, 590),
+  bicycle_scale: 0.7,
+  first_seat: (254, 424),
+  seats_per_row: 4,
+  seat_gap: 88,
+  row_gap: 84,
+}
+
+// style.css changes the rest of the page at this width too.
+pub fn is_narrow() -> Bool { Window.size().0 < 700 }
+
+pub fn current() -> Layout {
+  if is_narrow() { narrow } else { wide }
+}
+
+// The ground under a seat. Every other row is set over, so that nobody's view is blocked.
+pub fn Layout.seat(self, seat: Int) -> Point {
+  row = seat / @seats_per_row
+  across = F64(seat % @seats_per_row) + F64(row % 2) / 2
+  (@first_seat.0 + across * @seat_gap, @first_seat.1 + F64(row) * @row_gap)
+}
