@@ -15,7 +15,7 @@
   --font-heading: Georgia, "Liberation Serif", serif;
 }
 
-body {
+html, body {
   background: var(--night);
   color: var(--cream);
 }
@@ -44,16 +44,7 @@ h1 {
   font-style: italic;
 }
 
-canvas {
-  display: block;
-  width: 100%;
-  border-radius: 10px;
-}
-
-#stage { aspect-ratio: 1200 / 500 }
-
 @media (width < 700px) {
   main { padding-inline: 8px }
   h1 { font-size: 1.25rem }
-  #stage { aspect-ratio: 600 / 620 }
 }

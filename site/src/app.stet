@@ -1,18 +1,11 @@
-import browser
 import ./cinema
 import ./dashboard { Dashboard }
-import ./paint/pen { Pen }
-import ./paint/stage
+import ./theater { Theater }
 
 view Page() {
   <main on.keydown={key_down(event)} on.keyup={cinema.release(:key(event.key))}>
     <header><h1>"The Pedal Cinema"</h1></header>
-    <canvas
-      id="stage"
-      role="img"
-      aria-label="The village green"
-      on.mount={await project(element)}
-    ></canvas>
+    <Theater/>
     <Dashboard/>
   </main>
 }
@@ -26,18 +19,5 @@ fn key_down(event: KeyEvent) {
     }
     "Escape" => cinema.pause()
     else => return
-  }
-}
-
-fn project(canvas: HTMLCanvasElement) {
-  pen = Pen { context: canvas.get_context("2d") else return }
-  var last_frame = await Window.next_frame()
-  loop {
-    now = await Window.next_frame()
-
-    // Rounding each time, and not each gap, keeps the fractions of a millisecond from being lost.
-    cinema.advance((now.round() - last_frame.round()).to_int_clamped(0, 1000))
-    last_frame = now
-    stage.paint(pen, cinema.show, now / 1000)
   }
 }

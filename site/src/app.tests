@@ -1,4 +1,4 @@
-import test_tabs { BrowserTab, css, open_tab, wait }
+import test_tabs { BrowserTab, TestColor, css, open_tab, wait }
 
 with test_tabs
 
@@ -64,4 +64,25 @@ test "switching to another tab pauses the show and lets go of the pedal" {
   tab.show()
   wait(2s)
   expect not is_pedal_down(tab) and gauge(tab, "speed") == "10 fps"
+}
+
+// The color at a point of the stage, whose picture is 1200 across at any size.
+fn stage_color(tab: BrowserTab, x: F64, y: F64) -> TestColor {
+  scale = tab.bounding_box(css("#stage")).width / 1200
+  tab.color_at(css("#stage"), x * scale, y * scale)
+}
+
+test "the screen is as bright as the lamp, and dims as the wheel runs down" {
+  tab = open_tab("/")
+  tab.set_frame_rate(30)
+  tab.key_down("space")
+  wait(2200ms)
+  tab.key_up("space")
+
+  // Both looks fall in the opening speech, whose sky has 246 of red when lit, and 35 when not.
+  for (coast, lamp) in [(0s, 100), (3s, 75)] {
+    wait(coast)
+    expect gauge(tab, "lamp") == "{lamp}%"
+    expect (stage_color(tab, 716, 44).r - (35 + 211 * lamp / 100)).abs() <= 2
+  }
 }

@@ -9,6 +9,8 @@ pub data Layout {
   // This is the ground under the bicycle's pedals.
   bicycle: Point,
   bicycle_scale: F64,
+  // This is how far the projector is tilted, in radians.
+  aim: F64,
   first_seat: Point,
   seats_per_row: Int,
   seat_gap: F64,
@@ -22,6 +24,7 @@ const wide = Layout {
   screen: Area { x: 700, y: 28, width: 432, height: 288 },
   bicycle: (130, 470),
   bicycle_scale: 1.15,
+  aim: -0.16,
   first_seat: (470, 414),
   seats_per_row: 6,
   seat_gap: 120,
@@ -35,6 +38,7 @@ const narrow = Layout {
   screen: Area { x: 84, y: 24, width: 432, height: 288 },
   bicycle: (72, 590),
   bicycle_scale: 0.7,
+  aim: -0.7,
   first_seat: (254, 424),
   seats_per_row: 4,
   seat_gap: 88,

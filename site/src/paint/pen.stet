@@ -17,7 +17,7 @@ pub const sans = "system-ui, 'Liberation Sans', sans-serif"
 
 pub data Pen { context: CanvasRenderingContext2D }
 
-// Readies a canvas for a picture of this size, with as many pixels as the screen can show.
+// Clears the canvas for a picture of this size, with as many pixels as the screen can show.
 pub fn Pen.begin(self, width: F64, height: F64) {
   canvas = @context.canvas
   (window_width, _) = Window.size()
@@ -30,6 +30,7 @@ pub fn Pen.begin(self, width: F64, height: F64) {
   }
 
   @context.set_transform(F64(across) / width, 0, 0, F64(down) / height, 0, 0)
+  @context.clear_rect(0, 0, width, height)
   @context.line_cap = :round
   @context.line_join = :round
 }

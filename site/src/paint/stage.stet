@@ -1,13 +1,43 @@
 // The whole picture of the evening.
 import ../rules/show { Show }
 import ./layout
-import ./pen { Pen }
+import ./machine
+import ./movie
+import ./pen { Area, Pen }
 import ./village
 
-pub fn paint(pen: Pen, show: Show, seconds: F64) {
+// A Stage remembers the movements that are only for the eye, and that the rules know nothing of.
+pub type Stage { seconds: F64 = 0.0, crank_angle: F64 = 0.0, position: F64 = 0.0 }
+
+pub fn Stage.new() -> Stage { Stage {} }
+
+pub fn Stage.follow(edit self, show: Show, elapsed_seconds: F64) {
+  position = show.reel.position()
+  if show.bicycle.is_pushing { @crank_angle -= (position - @position) * 0.55 }
+  @position = position
+  @seconds += elapsed_seconds
+}
+
+pub fn Stage.paint(self, pen: Pen, show: Show) {
   green = layout.current()
   pen.begin(green.width, green.height)
-  village.paint_green(pen, green, seconds)
+  machine.paint_beam(pen, green, show.bicycle.brightness)
   village.paint_sheet(pen, green)
-  pen.faded(F64(show.bicycle.brightness) / 100, () => pen.cover("#f6ead0", green.screen))
+  paint_screen(pen, green.screen, show)
+  machine.paint_machine(pen, green, show, @crank_angle, @seconds)
+}
+
+fn paint_screen(pen: Pen, screen: Area, show: Show) {
+  reel = show.reel
+  if reel.position() == 0 {
+    movie.paint_notice(pen, screen, "Tonight", reel.film.title)
+  } else if reel.has_run_out {
+    movie.paint_notice(pen, screen, "The End", reel.film.title)
+  } else {
+    // The picture is only as strong as the lamp.
+    light = F64(show.bicycle.brightness) / 100
+    movie.paint_frame(pen, screen, reel.scene(), reel.frame)
+    movie.paint_wear(pen, screen, reel.frame)
+    pen.faded(1 - light, () => pen.cover("#23243f", screen))
+  }
 }

@@ -6,8 +6,10 @@ const house_color = "#191b38"
 const wood = "#5d4130"
 const bulb_colors: List<Text> = ["255 205 120", "255 140 120", "150 220 190", "255 235 190"]
 
-pub fn paint_green(pen: Pen, layout: Layout, seconds: F64) {
-  paint_sky(pen, layout, seconds)
+// None of this moves, so it has a canvas of its own, behind the stage.
+pub fn paint_green(pen: Pen, layout: Layout) {
+  pen.begin(layout.width, layout.height)
+  paint_sky(pen, layout)
   paint_hills(pen, layout)
   paint_church(pen, (layout.width * 0.46, layout.horizon))
   for house in 0..15 {
@@ -31,12 +33,11 @@ pub fn paint_green(pen: Pen, layout: Layout, seconds: F64) {
   paint_bulbs(pen, (layout.screen.right() + 16, 120), (layout.width + 60, 150))
 }
 
-fn paint_sky(pen: Pen, layout: Layout, seconds: F64) {
+fn paint_sky(pen: Pen, layout: Layout) {
   pen.wash("#0b1030", "#4a3563", Area { x: 0, y: 0, width: layout.width, height: layout.horizon })
   for star in 0..70 {
-    twinkle = 0.55 + 0.35 * (seconds * (0.6 + scatter(star)) + F64(star)).sin()
     spot = (scatter(star + 100) * layout.width, scatter(star + 200) * layout.horizon * 0.7)
-    pen.faded(twinkle, () => pen.disc("#fff6dd", spot, 0.6 + scatter(star)))
+    pen.faded(0.3 + 0.7 * scatter(star + 500), () => pen.disc("#fff6dd", spot, 0.6 + scatter(star)))
   }
 
   moon = (max(layout.screen.x - 84, 34.0), 58.0)

@@ -1,0 +1,42 @@
+// The canvases, and the loops that paint them.
+import browser
+import ./cinema
+import ./paint/layout
+import ./paint/pen { Pen }
+import ./paint/stage { Stage }
+import ./paint/village
+
+pub view Theater() {
+  <div class="theater">
+    <canvas aria-hidden="true" on.mount={await paint_backdrop(element)}></canvas>
+    <canvas
+      id="stage"
+      role="img"
+      aria-label="The village green"
+      on.mount={await project(element)}
+    ></canvas>
+  </div>
+}
+
+fn paint_backdrop(canvas: HTMLCanvasElement) {
+  pen = Pen { context: canvas.get_context("2d") else return }
+  loop {
+    village.paint_green(pen, layout.current())
+    await Window.wait_for(["resize"])
+  }
+}
+
+fn project(canvas: HTMLCanvasElement) {
+  pen = Pen { context: canvas.get_context("2d") else return }
+  var stage = Stage()
+  var last_frame = await Window.next_frame()
+  loop {
+    now = await Window.next_frame()
+
+    // Rounding each time, and not each gap, keeps the fractions of a millisecond from being lost.
+    cinema.advance((now.round() - last_frame.round()).to_int_clamped(0, 1000))
+    stage.follow(cinema.show, (now - last_frame) / 1000)
+    stage.paint(pen, cinema.show)
+    last_frame = now
+  }
+}
