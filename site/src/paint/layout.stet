@@ -15,6 +15,7 @@ pub data Layout {
   seats_per_row: Int,
   seat_gap: F64,
   row_gap: F64,
+  has_names: Bool = true,
 }
 
 const wide = Layout {
@@ -25,7 +26,7 @@ const wide = Layout {
   bicycle: (130, 470),
   bicycle_scale: 1.15,
   aim: -0.16,
-  first_seat: (470, 414),
+  first_seat: (470, 410),
   seats_per_row: 6,
   seat_gap: 120,
   row_gap: 58,
@@ -39,10 +40,11 @@ const narrow = Layout {
   bicycle: (72, 590),
   bicycle_scale: 0.7,
   aim: -0.7,
-  first_seat: (254, 424),
+  first_seat: (254, 430),
   seats_per_row: 4,
   seat_gap: 88,
-  row_gap: 84,
+  row_gap: 82,
+  has_names: false,
 }
 
 // style.css changes the rest of the page at this width too.

@@ -20,8 +20,7 @@ pub data Pen { context: CanvasRenderingContext2D }
 // Clears the canvas for a picture of this size, with as many pixels as the screen can show.
 pub fn Pen.begin(self, width: F64, height: F64) {
   canvas = @context.canvas
-  (window_width, _) = Window.size()
-  pixels = min(F64(window_width), 1500.0) * min(window.device_pixel_ratio, 2.0)
+  pixels = F64(canvas.client_width) * min(window.device_pixel_ratio, 2.0)
   across = pixels.to_int_clamped(1, 3000)
   down = (pixels * height / width).to_int_clamped(1, 3000)
   if canvas.width != across or canvas.height != down {

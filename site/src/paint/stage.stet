@@ -1,5 +1,7 @@
 // The whole picture of the evening.
 import ../rules/show { Show }
+import ../rules/villagers { villagers }
+import ./crowd
 import ./layout
 import ./machine
 import ./movie
@@ -7,7 +9,13 @@ import ./pen { Area, Pen }
 import ./village
 
 // A Stage remembers the movements that are only for the eye, and that the rules know nothing of.
-pub type Stage { seconds: F64 = 0.0, crank_angle: F64 = 0.0, position: F64 = 0.0 }
+pub type Stage {
+  seconds: F64 = 0.0,
+  crank_angle: F64 = 0.0,
+  position: F64 = 0.0,
+  // This has, for each seat, how long ago its spectator got up to go.
+  seconds_gone: List<F64> = List.filled(villagers.size, 0.0),
+}
 
 pub fn Stage.new() -> Stage { Stage {} }
 
@@ -16,6 +24,13 @@ pub fn Stage.follow(edit self, show: Show, elapsed_seconds: F64) {
   if show.bicycle.is_pushing { @crank_angle -= (position - @position) * 0.55 }
   @position = position
   @seconds += elapsed_seconds
+  for seat, spectator in show.audience {
+    @seconds_gone[seat] = if spectator.has_left() {
+      @seconds_gone[seat] + elapsed_seconds
+    } else {
+      0.0
+    }
+  }
 }
 
 pub fn Stage.paint(self, pen: Pen, show: Show) {
@@ -24,6 +39,7 @@ pub fn Stage.paint(self, pen: Pen, show: Show) {
   machine.paint_beam(pen, green, show.bicycle.brightness)
   village.paint_sheet(pen, green)
   paint_screen(pen, green.screen, show)
+  crowd.paint_crowd(pen, green, show, @seconds, @seconds_gone)
   machine.paint_machine(pen, green, show, @crank_angle, @seconds)
 }
 

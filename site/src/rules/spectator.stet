@@ -1,5 +1,5 @@
 // A spectator watches, dozes and perhaps leaves, and remembers what they were there for.
-import ./tastes { Impression, Sight, Tastes }
+import ./tastes { Sight, Tastes }
 
 // A nap lasts for this many looks, which is six seconds.
 const nap_length = 30
@@ -47,8 +47,8 @@ pub fn Spectator.has_left(self) -> Bool { @goodwill <= 0 }
 
 pub fn Spectator.is_asleep(self) -> Bool { @nap_left > 0 }
 
-// What they made of the last thing that they saw.
-pub fn Spectator.impression(self) -> Impression { @tastes.judge(@seen.last() else return :waiting) }
+// How much of their patience they have left, from 0 to 1.
+pub fn Spectator.mood(self) -> F64 { F64(max(@goodwill, 0)) / F64(@tastes.temper.patience) }
 
 pub fn Spectator.watch(edit self, sight: Sight) {
   proved require sight.scene >= @last_scene

@@ -1,0 +1,103 @@
+// The benches, the people on them, and what they call out.
+import ../rules/reaction { Reaction, reaction_of }
+import ../rules/show { Show }
+import ../rules/spectator { Spectator }
+import ../rules/villagers { villagers }
+import ./layout { Layout }
+import ./pen { Pen, Point, sans, serif }
+import ./people
+
+// Someone who leaves fades into the dark over this many seconds.
+const walk_seconds = 3.0
+
+pub fn paint_crowd(pen: Pen, layout: Layout, show: Show, seconds: F64, seconds_gone: [F64]) {
+  for seat, spectator in show.audience {
+    ground = layout.seat(seat)
+    gaze = ((layout.screen.center().0 - ground.0) / 200).clamp(-1.0, 1.0)
+    face = outward(show, spectator).face
+    pen.at(ground, () => {
+      paint_bench(pen, spectator, if layout.has_names { villagers[seat].name } else { none })
+      if not spectator.has_left() {
+        people.paint_seated(pen, villagers[seat], face, gaze, seconds + F64(seat))
+      }
+    })
+  }
+
+  // These come last, so that the front row doesn't hide them.
+  for seat, spectator in show.audience {
+    pen.at(layout.seat(seat), () => {
+      if spectator.has_left() {
+        paint_leaving(pen, seat, seconds_gone[seat])
+      } else if spectator.is_asleep() and not show.is_over() {
+        paint_snores(pen, seconds + F64(seat))
+      } else if has_the_floor(seat, seconds) {
+        paint_cry(
+          pen,
+          outward(show, spectator),
+          (0, if villagers[seat].is_child { -80 } else { -91 }),
+        )
+      }
+    })
+  }
+}
+
+// Whoever stays to the end applauds.
+fn outward(show: Show, spectator: Spectator) -> Reaction {
+  if show.reel.has_run_out { :chuckling } else { reaction_of(spectator) }
+}
+
+// People take turns to call out, so that the bubbles don't bury them.
+fn has_the_floor(seat: Int, seconds: F64) -> Bool {
+  (seconds / 2.4 + F64(seat) * 0.38).floor_mod(1) < 0.5
+}
+
+// Under each bench is a bar for the patience that's left.
+fn paint_bench(pen: Pen, spectator: Spectator, name: Str?) {
+  for x in [-24.0, 24.0] { pen.line("#4a3426", 5, [(x, -14), (x, -2)]) }
+  pen.rect("#7a573d", -32, -18, 64, 7, radius: 2)
+  if name is some(words) {
+    pen.write(
+      if spectator.has_left() { "#6d8580" } else { "#dfe6d8" },
+      "12px {sans}",
+      words,
+      (0, 17),
+    )
+  }
+
+  if spectator.has_left() { return }
+
+  mood = spectator.mood()
+  color = if mood > 0.6 { "#7fd1a0" } else if mood > 0.3 { "#f0b455" } else { "#f2705f" }
+  pen.rect("#0c1819", -22, 4, 44, 4, radius: 2)
+  pen.rect(color, -22, 4, 44 * mood, 4, radius: 2)
+}
+
+fn paint_leaving(pen: Pen, seat: Int, seconds: F64) {
+  if seconds >= walk_seconds { return }
+  way = if seat % 2 == 0 { 1.0 } else { -1.0 }
+  pen.faded(2 * (1 - seconds / walk_seconds), () => {
+    pen.at((way * seconds * 55, 6), () => {
+      pen.at((0, 0), facing: way, () => people.paint_walking(pen, villagers[seat], seconds))
+      paint_cry(pen, :gone, (0, -96))
+    })
+  })
+}
+
+fn paint_snores(pen: Pen, seconds: F64) {
+  for snore in 0..3 {
+    rise = (seconds * 0.5 + F64(snore) / 3).floor_mod(1)
+    spot = (22 + 16 * rise, -62 - 32 * rise)
+    pen.faded(1.6 * (1 - rise), () => pen.write("#bcd2ff", "italic bold 18px {serif}", "z", spot))
+  }
+}
+
+fn paint_cry(pen: Pen, reaction: Reaction, at: Point) {
+  if reaction.cry.is_empty() { return }
+  (paper, ink) = if reaction.is_unhappy() { ("#c9402f", "#ffffff") } else { ("#f6ead0", "#2a2118") }
+  width = 14 + 6.6 * F64(reaction.cry.size)
+  pen.at(at, () => {
+    pen.rect(paper, -width / 2, -11, width, 20, radius: 9)
+    pen.shape(paper, [(-5, 8), (0, 15), (5, 8)])
+    pen.write(ink, "bold 12px {sans}", reaction.cry, (0, 0), room: width - 10)
+  })
+}
