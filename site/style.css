@@ -25,7 +25,7 @@ main {
   display: grid;
   grid-template-columns: minmax(0, 1fr);
   gap: 8px;
-  max-width: clamp(700px, (100dvh - 130px) * 1.84, 1500px);
+  max-width: clamp(700px, (100dvh - 128px) * 1.775, 1500px);
   margin: 0 auto;
   padding: 8px 12px 40px;
 }

@@ -1,27 +1,27 @@
-import test_tabs { BrowserTab, TestColor, css, open_tab, wait }
+import test_tabs { BrowserTab, css, wait }
+import ./helpers { gauge, open_cinema }
 
 with test_tabs
-
-fn gauge(tab: BrowserTab, name: Str) -> Text { tab.texts(css(".gauge.{name} strong"))[0] }
 
 fn is_pedal_down(tab: BrowserTab) -> Bool { tab.count(css("#pedal.down")) == 1 }
 
 test "nothing happens until the rider pedals" {
-  tab = open_tab("/")
+  tab = open_cinema()
   tab.set_frame_rate(4)
   wait(10s)
   expect tab.texts(css(".gauge strong")) == ["100%", "0 fps", "0%", "12 of 12"]
 }
 
 test "holding Space for a second spins the wheel, lights the lamp and tires the legs" {
-  tab = open_tab("/")
+  tab = open_cinema()
+  tab.set_frame_rate(60)
   tab.key_down("space")
   wait(1s)
   expect tab.texts(css(".gauge strong")) == ["92%", "10 fps", "74%", "12 of 12"]
 }
 
 test "the pedal stays down until both the key and the pointer let go" {
-  tab = open_tab("/")
+  tab = open_cinema()
   tab.hover("Hold to pedal")
   tab.pointer_down()
   tab.key_down("space")
@@ -33,7 +33,7 @@ test "the pedal stays down until both the key and the pointer let go" {
 }
 
 test "an interrupted touch lets go of the pedal" {
-  tab = open_tab("/")
+  tab = open_cinema()
   tab.finger_down("Hold to pedal", 20.0, 20.0)
   expect is_pedal_down(tab)
   tab.cancel_touch()
@@ -41,7 +41,7 @@ test "an interrupted touch lets go of the pedal" {
 }
 
 test "a pause is no rest, and pedaling goes on from where it stopped" {
-  tab = open_tab("/")
+  tab = open_cinema()
   tab.key_down("space")
   wait(1s)
   tab.press("escape")
@@ -57,32 +57,11 @@ test "a pause is no rest, and pedaling goes on from where it stopped" {
 }
 
 test "switching to another tab pauses the show and lets go of the pedal" {
-  tab = open_tab("/")
+  tab = open_cinema()
   tab.key_down("space")
   wait(1s)
   tab.hide()
   tab.show()
   wait(2s)
   expect not is_pedal_down(tab) and gauge(tab, "speed") == "10 fps"
-}
-
-// The color at a point of the stage, whose picture is 1200 across at any size.
-fn stage_color(tab: BrowserTab, x: F64, y: F64) -> TestColor {
-  scale = tab.bounding_box(css("#stage")).width / 1200
-  tab.color_at(css("#stage"), x * scale, y * scale)
-}
-
-test "the screen is as bright as the lamp, and dims as the wheel runs down" {
-  tab = open_tab("/")
-  tab.set_frame_rate(30)
-  tab.key_down("space")
-  wait(2200ms)
-  tab.key_up("space")
-
-  // Both looks fall in the opening speech, whose sky has 246 of red when lit, and 35 when not.
-  for (coast, lamp) in [(0s, 100), (3s, 75)] {
-    wait(coast)
-    expect gauge(tab, "lamp") == "{lamp}%"
-    expect (stage_color(tab, 716, 44).r - (35 + 211 * lamp / 100)).abs() <= 2
-  }
 }

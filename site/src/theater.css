@@ -11,6 +11,12 @@ canvas {
   aspect-ratio: 1200 / 500;
 }
 
+#strip {
+  aspect-ratio: 1200 / 176;
+  background: var(--panel);
+}
+
 @media (width < 700px) {
+  #strip { aspect-ratio: 480 / 176 }
   .theater canvas { aspect-ratio: 600 / 620 }
 }

@@ -2,9 +2,12 @@
 import browser
 import ./cinema
 import ./paint/layout
-import ./paint/pen { Pen }
+import ./paint/pen { Pen, mix }
 import ./paint/stage { Stage }
+import ./paint/strip
 import ./paint/village
+
+live running_order = cinema.show.reel.film.scenes.map(scene => scene.name()).join(", ")
 
 pub view Theater() {
   <div class="theater">
@@ -16,6 +19,12 @@ pub view Theater() {
       on.mount={await project(element)}
     ></canvas>
   </div>
+  <canvas
+    id="strip"
+    role="img"
+    aria-label="The film strip: {@running_order}"
+    on.mount={await preview(element)}
+  ></canvas>
 }
 
 fn paint_backdrop(canvas: HTMLCanvasElement) {
@@ -37,6 +46,20 @@ fn project(canvas: HTMLCanvasElement) {
     cinema.advance((now.round() - last_frame.round()).to_int_clamped(0, 1000))
     stage.follow(cinema.show, (now - last_frame) / 1000)
     stage.paint(pen, cinema.show)
+    last_frame = now
+  }
+}
+
+// The strip shows the whole film before and after the show, and closes in on the gate during it.
+fn preview(canvas: HTMLCanvasElement) {
+  pen = Pen { context: canvas.get_context("2d") else return }
+  var zoom = 0.0
+  var last_frame = await Window.next_frame()
+  loop {
+    now = await Window.next_frame()
+    target = if cinema.phase is :running | :paused { 1.0 } else { 0.0 }
+    zoom = mix(zoom, target, (now - last_frame) / 180)
+    strip.paint_strip(pen, cinema.show, zoom)
     last_frame = now
   }
 }

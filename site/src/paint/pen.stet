@@ -72,6 +72,13 @@ pub fn Pen.line(self, color: Str, width: F64, points: [Point]) {
   @stroke(color, width)
 }
 
+pub fn Pen.dotted_line(self, color: Str, width: F64, spacing: F64, points: [Point]) {
+  @context.save()
+  @context.set_line_dash([spacing / 4, spacing * 3 / 4])
+  @line(color, width, points)
+  @context.restore()
+}
+
 pub fn Pen.shape(self, color: Str, points: [Point]) {
   @trace(points)
   @fill(color)

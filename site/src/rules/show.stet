@@ -13,8 +13,8 @@ const ticks_per_look = ticks_per_second / 5
 // If the browser falls further behind than this, the show doesn't try to catch up.
 const longest_lag_ms = 60
 
-// The wheel's speed as a frame went through, which the strip draws.
-pub data Reading { frame: Int, speed: Speed }
+// The strip charts the evening from these, which are taken each time that the audience looks.
+pub data Reading { position: F64, speed: Speed, walkouts: Int }
 
 pub type Show {
   pub readonly reel: Reel,
@@ -74,15 +74,15 @@ fn Show.tick(edit self, is_pedaling: Bool) {
   claim @audience.size == old @audience.size
   claim every seat, before in old @audience { is_fair_step(before, @audience[seat], @sight()) }
 
-  frame = @reel.frame
   @bicycle.tick(is_pedaling)
   @reel.turn(@bicycle.speed)
-  if @reel.frame != frame {
-    @readings.push(Reading { frame: @reel.frame, speed: @bicycle.speed })
-  }
 
   @ticks += 1
-  if @ticks % ticks_per_look == 0 { show_to(edit @audience, @sight()) }
+  if @ticks % ticks_per_look != 0 { return }
+
+  show_to(edit @audience, @sight())
+  walkouts = @audience.size - @seated_count()
+  @readings.push(Reading { position: @reel.position(), speed: @bicycle.speed, walkouts })
 }
 
 fn show_to(edit audience: List<Spectator>, sight: Sight) {

@@ -1,0 +1,12 @@
+import test_tabs { BrowserTab, css, open_blank_tab }
+
+// A small window and 30 pictures a second keep the tests quick, and are enough for the top speed.
+pub fn open_cinema(address: Str = "/") -> BrowserTab {
+  tab = open_blank_tab()
+  tab.resize(800, 700)
+  tab.visit(address)
+  tab.set_frame_rate(30)
+  tab
+}
+
+pub fn gauge(tab: BrowserTab, name: Str) -> Text { tab.texts(css(".gauge.{name} strong"))[0] }

@@ -1,0 +1,147 @@
+// The strip previews the film. Under the pictures is a chart of each scene's best speeds, across
+// which the wheel's own speed draws a line.
+import ../rules/bicycle { fps, top_speed }
+import ../rules/film { Kind, Scene, card_frames }
+import ../rules/show { Reading, Show }
+import ./layout
+import ./movie
+import ./pen { Area, Pen, Point, mix, sans }
+
+const strip_height = 176.0
+const picture_top = 9.0
+const picture_height = 48.0
+const picture_width = 72.0
+const chart_top = 72.0
+const chart_bottom = 170.0
+const margin = 14.0
+
+// Close up, the gate stands still at this share of the width, and the film runs past it.
+const gate_share = 0.25
+const close_pixels_per_frame = 2.4
+
+table color_of(kind: Kind) -> Str {
+  :chase     => "#f08a5d"
+  :pie_fight => "#ecc85a"
+  :speech    => "#6fc3c9"
+  :kiss      => "#ee93b8"
+  :sunset    => "#b3a0f2"
+}
+
+// A Ruler says how far across the strip each frame is.
+data Ruler { width: F64, origin: F64, pixels_per_frame: F64 }
+
+// A `zoom` of 0 fits the whole film, and 1 is close up.
+fn Ruler.new(width: F64, frame_count: Int, position: F64, zoom: F64) -> Ruler {
+  Ruler {
+    width,
+    origin: mix(margin, width * gate_share - position * close_pixels_per_frame, zoom),
+    pixels_per_frame: mix((width - 2 * margin) / F64(frame_count), close_pixels_per_frame, zoom),
+  }
+}
+
+fn Ruler.x(self, frame: F64) -> F64 { @origin + frame * @pixels_per_frame }
+
+fn Ruler.shows(self, from: F64, to: F64) -> Bool { to > 0 and from < @width }
+
+fn Ruler.point(self, reading: Reading) -> Point { (@x(reading.position), y_of(reading.speed)) }
+
+fn y_of(speed: Int) -> F64 { mix(chart_bottom, chart_top, F64(speed) / F64(top_speed)) }
+
+pub fn paint_strip(pen: Pen, show: Show, zoom: F64) {
+  film = show.reel.film
+  width = if layout.is_narrow() { 480.0 } else { 1200.0 }
+  ruler = Ruler(width, film.frame_count(), show.reel.position(), zoom)
+
+  pen.begin(width, strip_height)
+  paint_sprockets(pen, ruler)
+  for scene in film.scenes {
+    paint_pictures(pen, ruler, scene)
+    paint_band(pen, ruler, scene)
+  }
+
+  paint_trace(pen, ruler, show)
+  paint_gate(pen, ruler.x(show.reel.position()), show)
+  paint_walkouts(pen, ruler, show)
+}
+
+fn paint_sprockets(pen: Pen, ruler: Ruler) {
+  pen.rect("#05060d", 0, 0, ruler.width, picture_height + 2 * picture_top)
+  for y in [4.5, picture_height + 13.5] {
+    pen.dotted_line("#4d5275", 4, 12, [(ruler.origin.floor_mod(12) - 12, y), (ruler.width, y)])
+  }
+}
+
+// Each picture is the frame from the middle of the stretch that it covers, cropped to fit.
+fn paint_pictures(pen: Pen, ruler: Ruler, scene: Scene) {
+  span = F64(scene.length()) * ruler.pixels_per_frame
+  count = (span / picture_width).ceil().to_int_clamped(1, 20)
+  step = span / F64(count)
+  for i in 0..count {
+    left = ruler.x(F64(scene.start)) + F64(i) * step
+    if not ruler.shows(left, left + step) { continue }
+    middle = scene.start + scene.length() * (2 * i + 1) / (2 * count)
+    crop = Area { x: left + 1.5, y: picture_top, width: step - 3, height: picture_height }
+    whole = Area { ..crop, x: left + (step - picture_width) / 2, width: picture_width }
+    pen.inside(
+      crop,
+      () => movie.paint_frame(pen, whole, scene, max(middle, scene.start + card_frames)),
+    )
+  }
+}
+
+// The band is faint under the title card, where any speed will do.
+fn paint_band(pen: Pen, ruler: Ruler, scene: Scene) {
+  kind = scene.kind
+  (left, right) = (ruler.x(F64(scene.start)), ruler.x(F64(scene.end)))
+  action = ruler.x(F64(scene.start + card_frames))
+  (top, bottom) = (y_of(kind.fastest * fps), y_of(kind.slowest * fps))
+
+  pen.line("#2d3157", 1, [(left, chart_top - 4), (left, strip_height)])
+  pen.faded(0.2, () => pen.rect(color_of(kind), left, top, right - left, bottom - top, radius: 4))
+  pen.rect(color_of(kind), action, top, right - action, bottom - top, radius: 4)
+
+  label = if right - action > 110 {
+    "{kind.label} {kind.slowest}–{kind.fastest}"
+  } else {
+    "{kind.label}"
+  }
+
+  spot = ((action + right) / 2, if kind == :chase { bottom + 10 } else { top - 9 })
+  pen.write(color_of(kind), "600 12px {sans}", label, spot, room: max(right - left, 40.0))
+}
+
+fn paint_trace(pen: Pen, ruler: Ruler, show: Show) {
+  var points = show.readings.map(reading => ruler.point(reading))
+  points.push((ruler.x(show.reel.position()), y_of(show.bicycle.speed)))
+  pen.line("#171a33", 4.5, points)
+  pen.line("#ffffff", 2, points)
+}
+
+// A red mark on the line shows where someone left, and how many had left by then.
+fn paint_walkouts(pen: Pen, ruler: Ruler, show: Show) {
+  var walkouts = 0
+  for reading in show.readings {
+    if reading.walkouts > walkouts {
+      spot = ruler.point(reading)
+      pen.disc("#c9402f", spot, 7.5)
+      pen.write("#ffffff", "bold 10px {sans}", "{reading.walkouts}", (spot.0, spot.1 + 0.5))
+    }
+
+    walkouts = reading.walkouts
+  }
+}
+
+fn paint_gate(pen: Pen, x: F64, show: Show) {
+  sight = show.sight()
+  color = if sight.is_at_best_speed() {
+    "#7fe8a8"
+  } else if sight.is_card {
+    "#ffffff"
+  } else {
+    "#ff6a55"
+  }
+
+  pen.line("#f0b455", 2, [(x, 0), (x, strip_height)])
+  pen.disc("#0c0e1f", (x, y_of(sight.speed)), 8.5)
+  pen.disc(color, (x, y_of(sight.speed)), 6)
+}

@@ -1,0 +1,79 @@
+// These read the canvases back. They use short film No. 1, which has 919 frames: a speech, a pie
+// fight from frame 114, a chase from 274, a sunset from 494, a chase from 585 and a kiss from 805.
+import test_tabs { BrowserTab, TestColor, css, wait }
+import ./helpers { gauge, open_cinema }
+
+with test_tabs
+
+fn solid(r: Int, g: Int, b: Int) -> TestColor { TestColor { r, g, b, a: 255 } }
+
+// The color at a point of the stage or the strip, whose pictures are 1200 across at any size.
+fn color_in(tab: BrowserTab, canvas: Str, x: F64, y: F64) -> TestColor {
+  scale = tab.bounding_box(css(canvas)).width / 1200
+  tab.color_at(css(canvas), x * scale, y * scale)
+}
+
+test "the screen is as bright as the lamp, and dims as the wheel runs down" {
+  tab = open_cinema()
+  tab.key_down("space")
+  wait(2200ms)
+  tab.key_up("space")
+
+  // Both looks fall in the opening speech, whose sky has 246 of red when lit, and 35 when not.
+  for (coast, lamp) in [(0s, 100), (3s, 75)] {
+    wait(coast)
+    expect gauge(tab, "lamp") == "{lamp}%"
+    expect (color_in(tab, "#stage", 716, 44).r - (35 + 211 * lamp / 100)).abs() <= 2
+  }
+}
+
+// A speed's height on the strip.
+fn level(fps: F64) -> F64 { 170 - 98 * fps / 30 }
+
+test "the strip puts each scene's band at its place in the film, and at its best speeds" {
+  tab = open_cinema()
+  wait(100ms)
+  bands = [
+    (40.0, 13.0, 17.0, solid(111, 195, 201)),
+    (260.0, 17.0, 22.0, solid(236, 200, 90)),
+    (480.0, 22.0, 27.0, solid(240, 138, 93)),
+    (524.0, 5.0, 10.0, solid(179, 160, 242)),
+    (790.0, 22.0, 27.0, solid(240, 138, 93)),
+    (910.0, 8.0, 12.0, solid(238, 147, 184)),
+  ]
+  for (frame, slowest, fastest, color) in bands {
+    x = 14 + frame * 1172 / 919
+    expect color_in(tab, "#strip", x, level(slowest + 1)) == color
+    expect color_in(tab, "#strip", x, level(fastest - 1)) == color
+    expect color_in(tab, "#strip", x, level(slowest - 1)).a == 0
+    expect color_in(tab, "#strip", x, level(fastest + 1)).a == 0
+  }
+}
+
+test "the dot is at the wheel's speed, green inside the band and red outside it" {
+  tab = open_cinema()
+  tab.key_down("space")
+  wait(1500ms)
+  expect color_in(tab, "#strip", 300, level(15)) == solid(127, 232, 168)
+  wait(1500ms)
+  expect color_in(tab, "#strip", 300, level(25.7)) == solid(255, 106, 85)
+}
+
+test "the prickly colonel's bench empties while the saintly vicar is still on his" {
+  set_time_limit(120s)
+  tab = open_cinema()
+  wait(100ms)
+  expect color_in(tab, "#stage", 470, 372) == solid(168, 69, 60)
+  expect color_in(tab, "#stage", 488, 416) == solid(127, 209, 160)
+
+  // The wheel never gets going, and that costs everyone 60 of their goodwill each second.
+  tab.press("space")
+  wait(5500ms)
+  expect gauge(tab, "audience") == "3 of 12"
+  expect color_in(tab, "#stage", 470, 372).a == 0
+  expect color_in(tab, "#stage", 710, 372) == solid(85, 82, 122)
+
+  // The vicar has 56 left of 380, so only the start of his bar is filled, in red.
+  expect color_in(tab, "#stage", 691, 416).r > 200
+  expect color_in(tab, "#stage", 710, 416).r < 30
+}
