@@ -1,5 +1,6 @@
 import ./cinema
 import ./dashboard { Dashboard }
+import ./gazette { Gazette }
 import ./theater { Theater }
 
 view Page() {
@@ -7,6 +8,7 @@ view Page() {
     <header><h1>"The Pedal Cinema"</h1></header>
     <Theater/>
     <Dashboard/>
+    if cinema.phase == :over { <Gazette/> }
   </main>
 }
 

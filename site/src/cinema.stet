@@ -1,7 +1,9 @@
 // The page's state: which film is on, how the show is going, and who's holding the pedal down.
+import ./rules/review { Review, review_by }
 import ./rules/show { Show }
 import ./rules/studio { FilmNumber, Length, compose }
 import ./rules/villagers { villagers }
+import ./rules/wording
 
 pub type Phase = waiting | running | paused | over
 
@@ -15,6 +17,11 @@ pub var phase = Phase.waiting
 var holders = Set<Holder>()
 
 pub live is_pedaling = not @holders.is_empty()
+
+pub live reviews: List<Review> = if @phase == :over { @show.audience.map(review_by) } else { [] }
+live stars = @reviews.sum(review => Int(review.stars))
+pub live headline: Text = wording.headline(@stars, @show.seated_count())
+pub live summary = wording.summary(@stars, @show.seated_count(), @show.audience.size)
 
 fn open_doors(film_number: FilmNumber, film_length: Length) -> Show {
   Show(compose(film_number, film_length), villagers.map(villager => villager.tastes))
@@ -38,6 +45,7 @@ pub fn rewind() {
   @show = open_doors(@number, @length)
   @holders = Set<Holder>()
   @phase = :waiting
+  Window.focus("pedal")
 }
 
 // The stage calls this before each picture that it paints, so it paints every frame of the film.

@@ -38,7 +38,7 @@
   color: var(--red);
 }
 
-#pedal {
+.big {
   height: 52px;
   margin-bottom: 4px;
   border: 0;
@@ -53,7 +53,7 @@
   -webkit-touch-callout: none;
 }
 
-#pedal.down {
+.down {
   translate: 0 4px;
   background: #ffd58c;
   box-shadow: none;
@@ -71,7 +71,7 @@
     font-size: 0.85rem;
   }
 
-  #pedal {
+  .big {
     grid-area: 2 / 1 / auto / -1;
     height: 64px;
   }

@@ -24,7 +24,13 @@ pub view Dashboard() {
       percent={@speed * 100 / top_speed}
       class="speed"
     />
-    <Pedal/>
+    if cinema.phase == :over {
+      <button class="big" on.click={read_reviews()} on.keydown.space={event.stop_propagation()}>
+        "Read the reviews"
+      </button>
+    } else {
+      <Pedal/>
+    }
     <Gauge label="Lamp" reading="{@lamp}%" percent={@lamp} class="lamp"/>
     <Gauge
       label="Audience"
@@ -33,6 +39,11 @@ pub view Dashboard() {
       class="audience"
     />
   </section>
+}
+
+fn read_reviews() {
+  Window.focus("gazette")
+  Window.scroll_to("gazette")
 }
 
 view Gauge(label: Str, reading: Str, percent: Int, ...div) {
@@ -47,13 +58,14 @@ view Pedal() {
   <button
     id="pedal"
     class.down={cinema.is_pedaling}
-    disabled={cinema.phase == :over}
+    class="big"
     autofocus
     on.pointerdown={if event.button == 0 { cinema.press(:pointer(event.id)) }}
     // With this handler, the button hears the pointer lift even if it has slid off.
     on.pointermove={}
     on.pointerup={cinema.release(:pointer(event.id))}
     on.pointercancel={cinema.release(:pointer(event.id))}
+    on.keydown.enter={if not event.repeat { cinema.press(:key(event.key)) }}
     on.contextmenu.prevent={}
   >
     "Hold to pedal"

@@ -4,7 +4,10 @@ canvas {
   border-radius: 10px;
 }
 
-.theater { display: grid }
+.theater {
+  display: grid;
+  container-type: inline-size;
+}
 
 .theater canvas {
   grid-area: 1 / 1;

@@ -6,6 +6,12 @@ import ./paint/pen { Pen, mix }
 import ./paint/stage { Stage }
 import ./paint/strip
 import ./paint/village
+import ./poster { Poster }
+
+live on_screen = match cinema.phase {
+  :waiting | :over => "“{cinema.show.reel.film.title}”"
+  :running | :paused => cinema.show.reel.scene().name()
+}
 
 live running_order = cinema.show.reel.film.scenes.map(scene => scene.name()).join(", ")
 
@@ -15,9 +21,10 @@ pub view Theater() {
     <canvas
       id="stage"
       role="img"
-      aria-label="The village green"
+      aria-label="The village green, where the screen shows {@on_screen}"
       on.mount={await project(element)}
     ></canvas>
+    <Poster/>
   </div>
   <canvas
     id="strip"

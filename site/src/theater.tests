@@ -34,10 +34,10 @@ test "the strip puts each scene's band at its place in the film, and at its best
   tab = open_cinema()
   wait(100ms)
   bands = [
-    (40.0, 13.0, 17.0, solid(111, 195, 201)),
+    (30.0, 13.0, 17.0, solid(111, 195, 201)),
     (260.0, 17.0, 22.0, solid(236, 200, 90)),
     (480.0, 22.0, 27.0, solid(240, 138, 93)),
-    (524.0, 5.0, 10.0, solid(179, 160, 242)),
+    (522.0, 5.0, 10.0, solid(179, 160, 242)),
     (790.0, 22.0, 27.0, solid(240, 138, 93)),
     (910.0, 8.0, 12.0, solid(238, 147, 184)),
   ]

@@ -1,5 +1,6 @@
 // The benches, the people on them, and what they call out.
-import ../rules/reaction { Reaction, reaction_of }
+import ../rules/reaction { Reaction, face_for, reaction_of }
+import ../rules/review { stars_from }
 import ../rules/show { Show }
 import ../rules/spectator { Spectator }
 import ../rules/villagers { villagers }
@@ -14,7 +15,12 @@ pub fn paint_crowd(pen: Pen, layout: Layout, show: Show, seconds: F64, seconds_g
   for seat, spectator in show.audience {
     ground = layout.seat(seat)
     gaze = ((layout.screen.center().0 - ground.0) / 200).clamp(-1.0, 1.0)
-    face = outward(show, spectator).face
+    face = if show.is_over() {
+      face_for(stars_from(spectator))
+    } else {
+      reaction_of(spectator).face
+    }
+
     pen.at(ground, () => {
       paint_bench(pen, spectator, if layout.has_names { villagers[seat].name } else { none })
       if not spectator.has_left() {
@@ -30,20 +36,15 @@ pub fn paint_crowd(pen: Pen, layout: Layout, show: Show, seconds: F64, seconds_g
         paint_leaving(pen, seat, seconds_gone[seat])
       } else if spectator.is_asleep() and not show.is_over() {
         paint_snores(pen, seconds + F64(seat))
-      } else if has_the_floor(seat, seconds) {
+      } else if has_the_floor(seat, seconds) and not show.is_over() {
         paint_cry(
           pen,
-          outward(show, spectator),
+          reaction_of(spectator),
           (0, if villagers[seat].is_child { -80 } else { -91 }),
         )
       }
     })
   }
-}
-
-// Whoever stays to the end applauds.
-fn outward(show: Show, spectator: Spectator) -> Reaction {
-  if show.reel.has_run_out { :chuckling } else { reaction_of(spectator) }
 }
 
 // People take turns to call out, so that the bubbles don't bury them.

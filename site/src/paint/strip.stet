@@ -106,7 +106,7 @@ fn paint_band(pen: Pen, ruler: Ruler, scene: Scene) {
     "{kind.label}"
   }
 
-  spot = ((action + right) / 2, if kind == :chase { bottom + 10 } else { top - 9 })
+  spot = ((action + right) / 2, bottom + 11)
   pen.write(color_of(kind), "600 12px {sans}", label, spot, room: max(right - left, 40.0))
 }
 

@@ -1,5 +1,6 @@
 // How a spectator's last impression shows, on their face and in what they call out.
 import ./film { Kind }
+import ./review { Stars }
 import ./spectator { Spectator }
 
 pub type Face = calm | smile | laugh | frown | squint | yawn | asleep
@@ -47,4 +48,12 @@ table delight_at(kind: Kind) -> Reaction {
   :speech    => :agreeing
   :kiss      => :swooning
   :sunset    => :admiring
+}
+
+// The face that goes with a review.
+pub table face_for(stars: Stars) -> Face {
+  5     => :laugh
+  4     => :smile
+  3     => :calm
+  1..=2 => :frown
 }

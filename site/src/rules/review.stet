@@ -85,7 +85,7 @@ fn most_memorable(writer: Spectator, sights: [Sight]) -> Sight? {
 }
 
 // Someone who stayed rates the show by how much of it they could find no fault with.
-fn stars_from(writer: Spectator) -> Stars {
+pub fn stars_from(writer: Spectator) -> Stars {
   if writer.has_left() { return 1 }
   judged = writer.seen.count(sight => writer.tastes.judge(sight) != :waiting)
   faults = writer.seen.count(sight => writer.tastes.judge(sight).is_complaint())

@@ -137,10 +137,22 @@ pub fn headline(stars: Int, seated: Int) -> Str {
   if seated == 0 { return "Film plays to empty benches" }
   match stars {
     54..=60 => "Cyclist carried home in triumph"
-    45..=53 => "A fine night at the pictures"
-    33..=44 => "Village divided over film"
+    42..=53 => "A fine night at the pictures"
+    33..=41 => "Village divided over film"
     else => "Questions asked about cyclist"
   }
+}
+
+pub fn summary(stars: Int, seated: Int, seats: Int) -> Text {
+  stayers = if seated == seats {
+    "Everyone"
+  } else if seated == 0 {
+    "Nobody"
+  } else {
+    "{seated} of {seats}"
+  }
+
+  "{stayers} stayed to the end, and the reviews add up to {stars} stars out of {5 * seats}."
 }
 
 fn one_of(seat: Int, choices: [Text]) -> Text { choices[seat % choices.size] }

@@ -33,3 +33,9 @@ expect describe(Tastes { favorite: :kiss, bugbear: :chase, pace: :leisurely, eye
 expect headline(12, 0) == "Film plays to empty benches"
 expect headline(54, 12) == "Cyclist carried home in triumph"
 expect headline(32, 7) == "Questions asked about cyclist"
+
+expect summary(58, 12, 12)
+  == "Everyone stayed to the end, and the reviews add up to 58 stars out of 60."
+
+expect summary(30, 7, 12)
+  == "7 of 12 stayed to the end, and the reviews add up to 30 stars out of 60."

@@ -1,0 +1,35 @@
+// The next morning's paper, with everyone's review.
+import ./cinema
+import ./portrait { Portrait }
+import ./rules/reaction { face_for }
+import ./rules/review { Review }
+import ./rules/villagers { villagers }
+import ./rules/wording
+
+pub view Gazette() {
+  <section id="gazette" class="light" tabindex="-1" aria-label="The reviews">
+    <header>
+      <p class="masthead">"The Little Wobbling Gazette"</p>
+      <h2>{cinema.headline}</h2>
+      <p class="summary">"“{cinema.show.reel.film.title}”: {cinema.summary}"</p>
+    </header>
+    <div class="letters">
+      for seat, review in cinema.reviews key seat { <Letter seat={seat} review={review}/> }
+    </div>
+  </section>
+}
+
+view Letter(seat: Int, review: Review) {
+  live villager = villagers[seat]
+
+  <article>
+    <Portrait villager={@villager} face={face_for(review.stars)}/>
+    <h3>
+      {@villager.name}
+      <span class="stars" role="img" aria-label={review.stars.with_noun("star", "stars")}>
+        "{"★".repeat(review.stars)}{"☆".repeat(5 - review.stars)}"
+      </span>
+    </h3>
+    <p>"{wording.write_out(review, cinema.show.reel.film, seat)} " <i>{@villager.sign_off}</i></p>
+  </article>
+}

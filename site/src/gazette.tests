@@ -1,0 +1,69 @@
+import test_tabs { BrowserTab, css, wait }
+import ./helpers { gauge, open_cinema }
+
+with test_tabs
+
+fn let_it_stall(tab: BrowserTab) {
+  tab.set_frame_rate(16)
+  tab.press("space")
+  wait(7s)
+}
+
+test "a show that never gets going has twelve bad reviews, all of its first scene" {
+  set_time_limit(120s)
+  tab = open_cinema()
+  expect tab.count(css("#gazette")) == 0
+  let_it_stall(tab)
+  expect tab.texts(css("h2")) == ["Film plays to empty benches", "Film plays to empty benches"]
+  expect tab.is_visible("Nobody stayed to the end, and the reviews add up to 12 stars out of 60.")
+  expect tab.texts(css(".stars")) == List.filled(12, "★☆☆☆☆")
+  expect tab.count(css("article p"), showing: "speech at the station") == 12
+  expect tab.texts(css("article p"))[0]
+    == "The projector stopped dead in the speech at the station. I went home. "
+      + "We pedaled better in the army."
+
+  tab.click("Read the reviews")
+  expect tab.is_focused(css("#gazette"))
+}
+
+test "Space does nothing once the show is over, and starting over brings everyone back" {
+  set_time_limit(120s)
+  tab = open_cinema()
+  let_it_stall(tab)
+  tab.press("space")
+  expect tab.count(css("#gazette")) == 1
+
+  tab.press_in("Start over", "space")
+  wait(1s)
+  expect tab.count(css("#gazette")) == 0 and tab.is_visible("You are the projector")
+  expect tab.texts(css(".gauge strong")) == ["100%", "0 fps", "0%", "12 of 12"]
+  expect tab.is_focused("Hold to pedal")
+}
+
+// Rides by the gauge, as a person would, aiming at the middle of each scene's band.
+fn ride_to_the_end(tab: BrowserTab) {
+  var is_down = false
+  while tab.count(css("#gazette")) == 0 {
+    scene = tab.name_of(css("#stage"))
+    aims = [("chase", 24.0), ("pie fight", 19.0), ("kiss", 10.0), ("sunset", 8.0)]
+    (_, aim) = aims.first_where(((word, _)) => scene.contains("the {word} ")) else ("speech", 15.0)
+    speed = gauge(tab, "speed").cut(' ').0.to_float() else panic("the gauge has no number")
+    if is_down and speed >= aim + 1 { tab.key_up("space") }
+    if not is_down and speed < aim - 1 { tab.key_down("space") }
+    is_down = if is_down { speed < aim + 1 } else { speed < aim - 1 }
+    wait(200ms)
+  }
+}
+
+test "a good ride keeps everyone, and the total is the sum of the stars that are printed" {
+  set_time_limit(10m)
+  tab = open_cinema()
+  tab.resize(360, 700)
+  ride_to_the_end(tab)
+  stars = tab.texts(css(".stars")).sum(row => row.split_text("★").list().size - 1)
+  expect stars > 36
+  expect tab.is_visible(
+    "Everyone stayed to the end, and the reviews add up to {stars} stars out of 60."
+  )
+  expect not tab.overflows_horizontally(css("html"))
+}
