@@ -1,6 +1,7 @@
 import ./cinema
 import ./dashboard { Dashboard }
 import ./gazette { Gazette }
+import ./guests { Guests }
 import ./theater { Theater }
 
 view Page() {
@@ -8,7 +9,7 @@ view Page() {
     <header><h1>"The Pedal Cinema"</h1></header>
     <Theater/>
     <Dashboard/>
-    if cinema.phase == :over { <Gazette/> }
+    if cinema.phase == :over { <Gazette/> } else { <Guests/> }
   </main>
 }
 
