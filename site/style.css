@@ -1,6 +1,6 @@
 @import "stet/look";
 
-@palette { color: #f0b455 }
+@palette { color: #f0b455; gray: cool }
 
 :root {
   color-scheme: dark;
@@ -23,28 +23,27 @@ html, body {
 /* The page narrows in a short window, so that the stage, the strip and the pedal all fit. */
 main {
   display: grid;
-  grid-template-columns: minmax(0, 1fr);
-  gap: 8px;
+  grid-template-columns: minmax(0, 1fr) auto auto;
+  align-items: center;
+  gap: 8px 0;
   max-width: clamp(700px, (100dvh - 128px) * 1.775, 1500px);
   margin: 0 auto;
   padding: 8px 12px 40px;
 }
 
-main > header {
-  display: flex;
-  flex-wrap: wrap;
-  align-items: center;
-  gap: 6px 12px;
-}
+main > * { grid-column: 1 / -1 }
+main > h1, main > .program { grid-column: auto }
 
 h1 {
-  margin: 0 auto 0 0;
+  margin: 0;
   color: var(--gold);
-  font-size: 1.6rem;
+  font-size: clamp(1.2rem, 2.2vw, 1.6rem);
   font-style: italic;
 }
 
 @media (width < 700px) {
   main { padding-inline: 8px }
-  h1 { font-size: 1.25rem }
+
+  /* On a phone, the choice of film goes under the pedal, which has to stay in sight. */
+  main > .program { grid-area: 5 / 1 / auto / -1 }
 }

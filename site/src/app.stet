@@ -2,11 +2,13 @@ import ./cinema
 import ./dashboard { Dashboard }
 import ./gazette { Gazette }
 import ./guests { Guests }
+import ./program { Program }
 import ./theater { Theater }
 
 view Page() {
   <main on.keydown={key_down(event)} on.keyup={cinema.release(:key(event.key))}>
-    <header><h1>"The Pedal Cinema"</h1></header>
+    <h1>"The Pedal Cinema"</h1>
+    <Program/>
     <Theater/>
     <Dashboard/>
     if cinema.phase == :over { <Gazette/> } else { <Guests/> }

@@ -1,13 +1,7 @@
 import test_tabs { BrowserTab, css, wait }
-import ./helpers { gauge, open_cinema }
+import ./helpers { gauge, let_it_stall, open_cinema }
 
 with test_tabs
-
-fn let_it_stall(tab: BrowserTab) {
-  tab.set_frame_rate(16)
-  tab.press("space")
-  wait(7s)
-}
 
 test "a show that never gets going has twelve bad reviews, all of its first scene" {
   set_time_limit(120s)

@@ -2,7 +2,16 @@
 import random
 import ./film { Film, Kind, Place, card_frames }
 
-pub type FilmNumber = Int where 1 <= it <= 9999
+pub const last_number = 9999
+pub type FilmNumber = Int where 1 <= it <= last_number
+
+// Turns a random roll into any film but the current one.
+pub fn another_number(current: FilmNumber, roll: Int) -> FilmNumber {
+  require 0 <= roll < last_number - 1
+  claim result != current
+
+  (current + roll) % last_number + 1
+}
 
 pub table Length | label: Str | scene_count: Int {
   short          | "Short"    | 6

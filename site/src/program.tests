@@ -1,0 +1,60 @@
+import test_tabs { BrowserTab, css, wait }
+import ./helpers { gauge, let_it_stall, open_cinema }
+
+with test_tabs
+
+fn billing(tab: BrowserTab) -> Text { tab.texts(css(".billing"))[0] }
+
+fn running_order(tab: BrowserTab) -> List<Text> {
+  tab.name_of(css("#strip")).split(',').list().map(name => "{name}")
+}
+
+test "a longer film has more scenes, and Space pedals straight after choosing it" {
+  tab = open_cinema()
+  expect running_order(tab).size == 6
+  tab.click("Epic")
+  expect running_order(tab).size == 13 and tab.attribute("Epic", "aria-pressed") == "true"
+  tab.key_down("space")
+  wait(500ms)
+  expect gauge(tab, "legs") != "100%"
+}
+
+test "a new film gets an address, which brings the same film back" {
+  tab = open_cinema()
+  first = running_order(tab)
+  tab.click("Feature")
+  tab.click("New film")
+  (second, second_billing) = (running_order(tab), billing(tab))
+  expect second != first and second_billing != "Film No. 1"
+  tab.reload()
+  expect running_order(tab) == second and billing(tab) == second_billing
+}
+
+test "an address that names no film gets the first one" {
+  tab = open_cinema(each("/?film=0", "/?film=10000&length=endless", "/?film=pie"))
+  expect billing(tab) == "Film No. 1" and running_order(tab).size == 6
+}
+
+test "choosing the length that's on leaves the show running, and a new film ends it" {
+  tab = open_cinema()
+  tab.key_down("space")
+  wait(500ms)
+  tab.click("Short")
+  expect gauge(tab, "legs") != "100%"
+  tab.click("New film")
+  wait(500ms)
+  expect gauge(tab, "legs") == "100%" and tab.is_visible("You are the projector")
+}
+
+test "each length has its own best, which a reload keeps and a worse show doesn't lower" {
+  set_time_limit(120s)
+  tab = open_cinema()
+  tab.store(:local, "pedal-cinema-bests", `{"stars":{"epic":41}}`)
+  let_it_stall(tab)
+  tab.reload()
+  expect billing(tab) == "Film No. 1 · Best short: 12 stars"
+  tab.click("Epic")
+  let_it_stall(tab)
+  expect tab.count(css("#gazette")) == 1
+  expect billing(tab) == "Film No. 1 · Best epic: 41 stars"
+}
