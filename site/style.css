@@ -34,6 +34,13 @@ main {
 main > * { grid-column: 1 / -1 }
 main > h1, main > .program { grid-column: auto }
 
+main > .switches {
+  display: flex;
+  grid-column: 3;
+  gap: 4px;
+  margin-inline-start: 10px;
+}
+
 h1 {
   margin: 0;
   color: var(--gold);

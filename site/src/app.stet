@@ -1,18 +1,53 @@
+import icons { Icon }
 import ./cinema
 import ./dashboard { Dashboard }
 import ./gazette { Gazette }
 import ./guests { Guests }
 import ./program { Program }
+import ./sound
 import ./theater { Theater }
 
 view Page() {
-  <main on.keydown={key_down(event)} on.keyup={cinema.release(:key(event.key))}>
+  <main
+    on.keydown={key_down(event)}
+    on.keyup={cinema.release(:key(event.key))}
+    on.pointerup={sound.resume()}
+  >
     <h1>"The Pedal Cinema"</h1>
     <Program/>
+    <Switches/>
     <Theater/>
     <Dashboard/>
     if cinema.phase == :over { <Gazette/> } else { <Guests/> }
   </main>
+}
+
+// Each of these hands the focus back to the pedal, so that Space goes on pedaling after a click.
+view Switches() {
+  <div
+    class="switches"
+    on.click={Window.focus("pedal")}
+    on.keydown.space={event.stop_propagation()}
+  >
+    <button
+      class="ghost icon"
+      aria-label="Pause"
+      title="Pause (Esc)"
+      disabled={cinema.phase != :running}
+      on.click={cinema.pause()}
+    >
+      <Icon name={icons.pause}/>
+    </button>
+    <button
+      class="ghost icon"
+      aria-label="Sound"
+      title="Sound"
+      aria-pressed={sound.is_on}
+      on.click={sound.toggle()}
+    >
+      <Icon name={if sound.is_on { icons.volume_2 } else { icons.volume_x }}/>
+    </button>
+  </div>
 }
 
 fn key_down(event: KeyEvent) {

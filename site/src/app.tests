@@ -65,3 +65,32 @@ test "switching to another tab pauses the show and lets go of the pedal" {
   wait(2s)
   expect not is_pedal_down(tab) and gauge(tab, "speed") == "10 fps"
 }
+
+test "the Pause button calls an intermission, and Space ends it" {
+  tab = open_cinema()
+  expect tab.is_disabled("Pause")
+  tab.press("space")
+  tab.click("Pause")
+  expect tab.is_visible("Intermission")
+  tab.press("space")
+  expect not tab.is_visible("Intermission")
+}
+
+test "Enter holds the pedal too, when the pedal has the focus" {
+  tab = open_cinema()
+  tab.key_down("enter")
+  expect is_pedal_down(tab)
+  tab.key_up("enter")
+  expect not is_pedal_down(tab)
+}
+
+test "the sound stays off after a reload, and turning it off doesn't take Space from the pedal" {
+  tab = open_cinema()
+  expect tab.attribute("Sound", "aria-pressed") == "true"
+  tab.click("Sound")
+  tab.key_down("space")
+  expect is_pedal_down(tab)
+  tab.key_up("space")
+  tab.reload()
+  expect tab.attribute("Sound", "aria-pressed") == "false"
+}

@@ -7,6 +7,7 @@ import ./rules/show { Show }
 import ./rules/studio { FilmNumber, Length, another_number, compose, last_number }
 import ./rules/villagers { villagers }
 import ./rules/wording
+import ./sound
 
 pub type Phase = waiting | running | paused | over
 
@@ -45,6 +46,7 @@ pub fn press(holder: Holder) {
   if @phase == :over { return }
   @holders.add(holder)
   @phase = :running
+  sound.wake()
 }
 
 pub fn release(holder: Holder) { @holders.swap_remove(holder) }
@@ -83,7 +85,9 @@ fn change_reels() {
 // The stage calls this before each picture that it paints, so it paints every frame of the film.
 pub fn advance(elapsed_ms: Int) {
   if @phase != :running { return }
+  frame = @show.reel.frame
   @show.run(elapsed_ms, @is_pedaling)
+  if @show.reel.frame != frame { sound.accompany(@show) }
   if @show.is_over() { bring_up_the_lights() }
 }
 
