@@ -41,6 +41,8 @@ main > .switches {
   margin-inline-start: 10px;
 }
 
+p { margin: 0 }
+
 h1 {
   margin: 0;
   color: var(--gold);
@@ -49,8 +51,25 @@ h1 {
 }
 
 @media (width < 700px) {
-  main { padding-inline: 8px }
+  main {
+    max-width: max(300px, (100dvh - 175px) / 1.4);
+    padding-inline: 8px;
+  }
 
   /* On a phone, the choice of film goes under the pedal, which has to stay in sight. */
   main > .program { grid-area: 5 / 1 / auto / -1 }
+}
+
+/* On a phone that's held sideways, the pedal goes beside the stage, under the right thumb. */
+@media (width >= 700px) and (height < 520px) {
+  main {
+    grid-template-columns: minmax(0, calc((100dvh - 72px) * 1.775)) minmax(150px, 1fr);
+    max-width: none;
+    column-gap: 12px;
+  }
+
+  main > .switches { grid-area: 1 / 2; justify-self: end }
+  main > .theater, main > #strip { grid-column: 1 }
+  main > .dashboard { grid-area: 2 / 2 / 4 }
+  main > .program { grid-area: 4 / 1 / auto / -1 }
 }

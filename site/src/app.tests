@@ -9,7 +9,7 @@ test "nothing happens until the rider pedals" {
   tab = open_cinema()
   tab.set_frame_rate(4)
   wait(10s)
-  expect tab.texts(css(".gauge strong")) == ["100%", "0 fps", "0%", "12 of 12"]
+  expect tab.texts(css(".gauge strong")) == ["100%", "0.0 fps", "0%", "12 of 12"]
 }
 
 test "holding Space for a second spins the wheel, lights the lamp and tires the legs" {
@@ -17,7 +17,7 @@ test "holding Space for a second spins the wheel, lights the lamp and tires the 
   tab.set_frame_rate(60)
   tab.key_down("space")
   wait(1s)
-  expect tab.texts(css(".gauge strong")) == ["92%", "10 fps", "74%", "12 of 12"]
+  expect tab.texts(css(".gauge strong")) == ["92%", "10.6 fps", "74%", "12 of 12"]
 }
 
 test "the pedal stays down until both the key and the pointer let go" {
@@ -60,10 +60,11 @@ test "switching to another tab pauses the show and lets go of the pedal" {
   tab = open_cinema()
   tab.key_down("space")
   wait(1s)
+  speed = gauge(tab, "speed")
   tab.hide()
   tab.show()
   wait(2s)
-  expect not is_pedal_down(tab) and gauge(tab, "speed") == "10 fps"
+  expect not is_pedal_down(tab) and gauge(tab, "speed") == speed
 }
 
 test "the Pause button calls an intermission, and Space ends it" {
@@ -93,4 +94,33 @@ test "the sound stays off after a reload, and turning it off doesn't take Space 
   tab.key_up("space")
   tab.reload()
   expect tab.attribute("Sound", "aria-pressed") == "false"
+}
+
+test "a browser that paints 5 pictures a second slows the show, and doesn't race through it" {
+  tab = open_cinema()
+  tab.set_frame_rate(5)
+  tab.key_down("space")
+  wait(8s)
+
+  // At full pace, 8 seconds of pedaling would pass the speech's 114 frames. Only 40 were painted.
+  expect tab.name_of(css("#stage")).ends_with("the speech at the station")
+}
+
+test "the stage, the strip and the pedal are all in sight at once" {
+  (width, height) = each((1280, 800), (1366, 640), (390, 664), (844, 390))
+  tab = open_cinema()
+  tab.resize(width, height)
+  for part in ["#stage", "#strip", "#pedal"] {
+    box = tab.bounding_box(css(part))
+    expect box.y >= 0 and box.y + box.height <= F64(height)
+  }
+
+  expect not tab.overflows_horizontally(css("html"))
+}
+
+test "clicking and typing at random breaks nothing" {
+  set_time_limit(5m)
+  tab = open_cinema()
+  tab.set_frame_rate(4)
+  tab.run_random_steps(30)
 }

@@ -76,3 +76,12 @@
     height: 64px;
   }
 }
+
+@media (width >= 700px) and (height < 520px) {
+  .dashboard { grid-template-columns: 1fr }
+
+  .big {
+    order: 1;
+    height: 96px;
+  }
+}

@@ -20,7 +20,7 @@ pub view Dashboard() {
     />
     <Gauge
       label="Speed"
-      reading="{@speed / fps} fps"
+      reading="{@speed / fps}.{@speed % fps * 10 / fps} fps"
       percent={@speed * 100 / top_speed}
       class="speed"
     />

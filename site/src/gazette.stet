@@ -7,7 +7,8 @@ import ./rules/villagers { villagers }
 import ./rules/wording
 
 pub view Gazette() {
-  <section id="gazette" class="light" tabindex="-1" aria-label="The reviews">
+  // While the paper has the focus, Space scrolls it.
+  <section id="gazette" class="light" tabindex="-1" aria-label="The reviews" on.keydown.space={event.stop_propagation()}>
     <header>
       <p class="masthead">"The Little Wobbling Gazette"</p>
       <h2>{cinema.headline}</h2>

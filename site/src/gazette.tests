@@ -30,7 +30,7 @@ test "Space does nothing once the show is over, and starting over brings everyon
   tab.press_in("Start over", "space")
   wait(1s)
   expect tab.count(css("#gazette")) == 0 and tab.is_visible("You are the projector")
-  expect tab.texts(css(".gauge strong")) == ["100%", "0 fps", "0%", "12 of 12"]
+  expect tab.texts(css(".gauge strong")) == ["100%", "0.0 fps", "0%", "12 of 12"]
   expect tab.is_focused("Hold to pedal")
 }
 

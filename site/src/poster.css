@@ -4,14 +4,14 @@
   grid-area: 1 / 1;
   place-self: start;
   justify-items: start;
-  gap: 8px;
-  max-width: 46%;
+  gap: 0.5em;
+  max-width: 53%;
   margin: 1.6%;
   padding: 0.9em 1.2em;
   border: 1px solid #f0b45566;
   border-radius: 10px;
   background: #0c0e1fe0;
-  font-size: clamp(0.82rem, 1.35cqw, 1.1rem);
+  font-size: clamp(0.74rem, 1.35cqw, 1.1rem);
   line-height: 1.4;
 }
 
@@ -38,7 +38,7 @@ h2 {
     min-height: 50%;
     margin: 2% 3%;
     background: #0c0e1f;
-    font-size: 0.92rem;
+    font-size: clamp(0.75rem, 3.9cqw, 1.1rem);
     text-align: center;
   }
 }

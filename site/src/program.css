@@ -11,7 +11,10 @@
 }
 
 @media (width < 700px) {
-  .program { justify-content: center }
+  .program {
+    justify-content: center;
+    margin-top: 8px;
+  }
 
   .billing {
     flex-basis: 100%;
