@@ -57,6 +57,10 @@ test "the dot is at the wheel's speed, green inside the band and red outside it"
   expect color_in(tab, "#strip", 300, level(15)) == solid(127, 232, 168)
   wait(1500ms)
   expect color_in(tab, "#strip", 300, level(25.7)) == solid(255, 106, 85)
+
+  // A second ago the wheel was at 19, and 22 frames have passed since, at 2.4 across for each.
+  expect color_in(tab, "#strip", 247, level(19)).a > 200
+  expect color_in(tab, "#strip", 247, level(22)).a == 0
 }
 
 test "the prickly colonel's bench empties while the saintly vicar is still on his" {
@@ -72,6 +76,10 @@ test "the prickly colonel's bench empties while the saintly vicar is still on hi
   expect gauge(tab, "audience") == "3 of 12"
   expect color_in(tab, "#stage", 470, 372).a == 0
   expect color_in(tab, "#stage", 710, 372) == solid(85, 82, 122)
+
+  // The screen is dark, and the strip marks the place where people left.
+  expect color_in(tab, "#stage", 719, 170) == solid(35, 36, 63)
+  expect color_in(tab, "#strip", 294, level(0)) == solid(201, 64, 47)
 
   // The vicar has 56 left of 380, so only the start of his bar is filled, in red.
   expect color_in(tab, "#stage", 691, 416).r > 200

@@ -45,7 +45,7 @@ pub fn Stage.paint(self, pen: Pen, show: Show) {
 
 fn paint_screen(pen: Pen, screen: Area, show: Show) {
   reel = show.reel
-  if reel.position() == 0 {
+  if not show.has_begun() {
     movie.paint_notice(pen, screen, "Tonight", reel.film.title)
   } else if reel.has_run_out {
     movie.paint_notice(pen, screen, "The End", reel.film.title)

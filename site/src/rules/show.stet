@@ -35,6 +35,8 @@ pub fn Show.new(take film: Film, tastes: [Tastes]) -> Show {
 
 pub fn Show.seated_count(self) -> Int { @audience.count(spectator => not spectator.has_left()) }
 
+pub fn Show.has_begun(self) -> Bool { @ticks > 0 }
+
 pub fn Show.is_over(self) -> Bool { @reel.has_run_out or @seated_count() == 0 }
 
 // What's on the screen now.
