@@ -23,7 +23,9 @@ pub action resume() {
   context = @audio else return
 
   // If the browser refuses, the film is silent until the next touch.
-  if context.state != :running { await context.resume() catch _ {} }
+  if context.state != :running {
+    await context.resume() catch _ {}
+  }
 }
 
 // Plays what goes with the frame that has just come into the gate.
