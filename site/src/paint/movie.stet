@@ -93,49 +93,42 @@ fn paint_chase(pen: Pen, shot: Shot) {
   }
 }
 
+const reeling = Pose {
+  lean: -0.45,
+  front_arm: (2.2, 2.8),
+  back_arm: (-2, -2.6),
+  front_leg: (1, 0.6),
+  is_splattered: true,
+}
+
 // The two take turns, and each turn is a wind-up, a flight and a splat.
 fn paint_pie_fight(pen: Pen, shot: Shot) {
   frames_per_turn = 28
   turn = shot.frame / frames_per_turn
   beat = F64(shot.frame % frames_per_turn) / F64(frames_per_turn)
-  (thrower, target) = if turn % 2 == 0 {
-    (Part.villain, Part.hero)
-  } else {
-    (Part.hero, Part.villain)
-  }
-
+  rivals = [Part.villain, Part.hero]
   facing = if turn % 2 == 0 { -1.0 } else { 1.0 }
   (from, to) = (216 - 130 * facing, 216 + 130 * facing)
   is_hit = beat > 0.65
-  arm = mix(4.2, 1.5, (beat - 0.15) * 6)
 
   paint_set(pen, shot.scene.place, shot.frame)
-  cast(
-    pen,
-    thrower,
-    from,
-    Pose {
-      lean: mix(-0.2, 0.25, beat * 3),
-      front_arm: (arm, arm),
-      is_splattered: turn > 0 and beat < 0.3,
-    },
-    facing: facing,
-  )
-  reeling = Pose {
-    lean: -0.45,
-    front_arm: (2.2, 2.8),
-    back_arm: (-2, -2.6),
-    front_leg: (1, 0.6),
-    is_splattered: true,
-  }
-
-  cast(pen, target, to, if is_hit { reeling } else { Pose {} }, facing: -facing)
+  cast(pen, rivals[turn % 2], from, throwing(beat, was_hit: turn > 0), facing: facing)
+  cast(pen, rivals[1 - turn % 2], to, if is_hit { reeling } else { Pose {} }, facing: -facing)
   if is_hit {
     pen.write(ink, "bold 30px {serif}", "SPLAT!", (to - 24 * facing, 74))
   } else {
     flight = ((beat - 0.2) / 0.45).clamp(0.0, 1.0)
     spot = (mix(from - 36 * facing, to - 14 * facing, flight), 138 - 60 * (flight * pi).sin())
     pen.at(spot, () => paint_pie(pen), facing: facing, angle: flight * pi / 2)
+  }
+}
+
+fn throwing(beat: F64, was_hit: Bool) -> Pose {
+  arm = mix(4.2, 1.5, (beat - 0.15) * 6)
+  Pose {
+    lean: mix(-0.2, 0.25, beat * 3),
+    front_arm: (arm, arm),
+    is_splattered: was_hit and beat < 0.3,
   }
 }
 
