@@ -12,7 +12,7 @@ data Shot { scene: Scene, frame: Int, progress: F64 }
 pub fn paint_frame(pen: Pen, area: Area, scene: Scene, frame: Int) {
   in_frame(pen, area, () => {
     if scene.is_card(frame) {
-      paint_card(pen, "The {scene.kind.label}", scene.place.phrase)
+      paint_card(pen, "THE {scene.kind.label.upper_ascii()}", scene.place.phrase)
     } else {
       paint_action(pen, scene, frame - scene.start - card_frames)
     }
