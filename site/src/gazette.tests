@@ -1,4 +1,4 @@
-import test_tabs { BrowserTab, css, wait }
+import test_tabs { BrowserTab, becomes_true, css, wait }
 import ./helpers { gauge, let_it_stall, open_cinema }
 
 with test_tabs
@@ -18,6 +18,24 @@ test "a show that never gets going has twelve bad reviews, all of its first scen
 
   tab.click("Read the reviews")
   expect tab.is_focused(css("#gazette"))
+}
+
+test "the paper doesn't praise a speech that began well and then stalled" {
+  set_time_limit(120s)
+  tab = open_cinema()
+  tab.key_down("space")
+  wait(2s)
+  tab.key_up("space")
+  tab.set_frame_rate(16)
+  expect becomes_true(40s, () => tab.count(css("#gazette")) == 1)
+  letters = tab.texts(css("article p"))
+  expect letters[2]
+    == "I had a lovely dream during the speech at the station. "
+      + "We sat in the dark, waiting for the speech at the station to move. I left. "
+      + "There is a sermon in this."
+  expect letters[0]
+    == "The speech at the station dragged on for a week. I went home. "
+      + "We pedaled better in the army."
 }
 
 test "Space does nothing once the show is over, and starting over brings everyone back" {

@@ -3,7 +3,7 @@ import ./tastes { Tastes }
 
 const critic = Tastes { favorite: :kiss, bugbear: :sunset, pace: :exacting, temper: :prickly }
 
-fn sit_through(edit spectator: Spectator, scene: Int, kind: Kind, fps: Int, looks: Int) {
+pub fn sit_through(edit spectator: Spectator, scene: Int, kind: Kind, fps: Int, looks: Int) {
   for _ in 0..looks {
     spectator.watch(Sight { scene, kind, is_card: false, speed: fps * 1000, brightness: 100 })
   }

@@ -31,6 +31,19 @@ pub fn play(number: FilmNumber, length: Length, rider: Rider) -> Show {
   show
 }
 
+// Starts out pedaling, and lets go or pedals again at the end of each spell. The last change is for
+// good, so a ride with no spells never lets go.
+pub fn play_spells(number: FilmNumber, length: Length, spells: [Duration]) -> Show {
+  var show = opening_night(number, length), is_pedaling = true
+  for spell in spells {
+    for _ in 0..spell.ms() / 10 { show.run(10, is_pedaling) }
+    is_pedaling = not is_pedaling
+  }
+
+  while not show.is_over() { show.run(10, is_pedaling) }
+  show
+}
+
 fn Rider.wants_to_pedal(self, show: Show) -> Bool {
   kind = show.reel.scene().kind
   match self {

@@ -1,6 +1,8 @@
-import ./review { Remark, review_by }
-import ./riders { Rider, play }
-import ./studio { Length }
+import ./review { Remark, Stars, review_by, sit_through }
+import ./riders { Rider, play, play_spells }
+import ./spectator { Spectator }
+import ./studio { Length, compose }
+import ./villagers { villagers }
 
 test "a review tells its evening in order" {
   var film = Film("Test", :speech, :street, 100)
@@ -25,6 +27,88 @@ test "the written reviews of whole shows name the scene of a walkout, and none a
     if writer.has_left() { expect words.contains(film.scenes[writer.last_scene].name()) }
     for scene in film.scenes[writer.last_scene + 1..] { expect not words.contains(scene.name()) }
   }
+}
+
+// These are seats.
+const gruff = 0
+const vicar = 2
+const rosa = 11
+
+// What someone writes about short film No. 1. Its speech is scene 0, its pie fight 1 and its
+// kiss 5.
+fn letter(writer: Spectator, seat: Int) -> (Stars, Text) {
+  review = review_by(writer)
+  (review.stars, write_out(review, compose(1, :short), seat))
+}
+
+fn is_praising(writer: Spectator) -> Bool {
+  review_by(writer).remarks.any(remark => remark.point is :praise(_))
+}
+
+test "nobody praises a speech that began well, if they walked out of it" {
+  audience = play_spells(1, :short, [2s]).audience
+  expect audience.count(is_praising) == 0
+  expect letter(audience[vicar], vicar)
+    == (
+      1,
+      "I had a lovely dream during the speech at the station. "
+        + "We sat in the dark, waiting for the speech at the station to move. I left.",
+    )
+  expect letter(audience[gruff], gruff)
+    == (1, "The speech at the station dragged on for a week. I went home.")
+}
+
+test "there's no praise from someone who only enjoyed the scene that they left" {
+  audience = play_spells(1, :short, []).audience
+  expect audience.count(is_praising) == 0
+  expect letter(audience[rosa], rosa)
+    == (1, "I have seen cheese ripen faster than the chase by the windmill. I walked out.")
+}
+
+test "praise passes from the scene of a walkout to the next best" {
+  audience = play_spells(1, :short, [2s, 2s]).audience
+  expect letter(audience[rosa], rosa)
+    == (
+      1,
+      "Whoever sped up the speech at the station is a comic genius. "
+        + "I have seen cheese ripen faster than the chase by the windmill. I walked out.",
+    )
+  expect letter(audience[gruff], gruff)
+    == (
+      1,
+      "The speech at the station made me want to vote for someone. "
+        + "The pie fight in the high street was so fast that I couldn't tell who had been hit. "
+        + "I went home.",
+    )
+}
+
+fn gruff_after_a_slip(looks: Int) -> Spectator {
+  var writer = Spectator(villagers[gruff].tastes)
+  sit_through(edit writer, 0, :speech, fps: 15, looks: 20)
+  sit_through(edit writer, 0, :speech, fps: 20, looks: looks)
+  sit_through(edit writer, 1, :pie_fight, fps: 20, looks: 30)
+  writer
+}
+
+test "praise passes from the scene of a complaint to the next best" {
+  expect letter(gruff_after_a_slip(6), gruff)
+    == (
+      4,
+      "The speech at the station was so fast that it might have been an auction. "
+        + "I laughed at the pie fight in the high street until it hurt.",
+    )
+}
+
+test "a slip that's too brief to mention doesn't cost a scene its praise" {
+  expect letter(gruff_after_a_slip(4), gruff)
+    == (4, "The speech at the station made me want to vote for someone.")
+}
+
+test "nobody praises the scene that they say they slept in" {
+  var writer = Spectator(villagers[vicar].tastes)
+  sit_through(edit writer, 5, :kiss, fps: 10, looks: 5)
+  sit_through(edit writer, 5, :kiss, fps: 6, looks: 45)
+  expect letter(writer, vicar) == (5, "I had a lovely dream during the kiss on the pier.")
 }
 
 expect describe(Tastes { favorite: :kiss, bugbear: :chase, pace: :leisurely, eyes: :weak })
