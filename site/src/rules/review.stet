@@ -8,7 +8,13 @@ pub type Point = praise(Impression) | complaint(Impression) | nap | walkout(Impr
 
 pub data Remark { scene: Int, point: Point }
 
-pub data Review { stars: Stars, remarks: List<Remark> }
+pub type Review { pub readonly stars: Stars, pub readonly remarks: List<Remark> }
+  // No review praises a scene that it also complains of, walks out of, or reports a nap in.
+  claim every praise in @remarks {
+    every other in @remarks {
+      if praise.point is :praise(_) and other.scene == praise.scene { other.point is :praise(_) }
+    }
+  }
 
 // A fault that lasted for fewer looks than this, which is a second, isn't worth writing about.
 const fewest_looks = 5
@@ -23,6 +29,21 @@ pub fn review_by(writer: Spectator) -> Review {
   // Anyone who walked out says where, and only they give a single star.
   claim writer.has_left() == result.remarks.any(remark => remark.point is :walkout(_))
   claim writer.has_left() == (result.stars == 1)
+
+  // Praise takes a second's enjoyment, and goes to the best of the scenes that aren't otherwise
+  // mentioned. It's only left out if there's no such scene.
+  claim result.remarks.count(remark => remark.point is :praise(_)) <= 1
+  claim every remark in result.remarks {
+    if remark.point is :praise(impression) {
+      looks_at(writer, writer.seen, remark.scene, impression) >= 5
+    }
+  }
+
+  claim every sight in writer.seen {
+    if could_praise(writer, sight, result.remarks) {
+      result.remarks.any(remark => is_praise_as_strong(remark, writer, sight))
+    }
+  }
 
   var remarks = List<Remark>()
   if high_point(writer) is some(sight) {
@@ -53,6 +74,34 @@ spec fn felt(writer: Spectator, scene: Int, impression: Impression) -> Bool {
   writer.seen.any(sight => sight.scene == scene and writer.tastes.judge(sight) == impression)
 }
 
+spec fn could_praise(writer: Spectator, sight: Sight, remarks: [Remark]) -> Bool {
+  impression = writer.tastes.judge(sight)
+  impression.is_enjoyment()
+    and looks_at(writer, writer.seen, sight.scene, impression) >= 5
+    and remarks.all(remark => remark.scene != sight.scene or remark.point is :praise(_))
+}
+
+spec fn is_praise_as_strong(remark: Remark, writer: Spectator, rival: Sight) -> Bool {
+  remark.point is :praise(impression)
+    and weight_of(writer, writer.seen, remark.scene, impression)
+      >= weight_like(writer, writer.seen, rival)
+}
+
+// How many of these sights were of that scene, and made that impression.
+spec fn looks_at(writer: Spectator, sights: [Sight], scene: Int, impression: Impression) -> Int {
+  sights.count(sight => sight.scene == scene and writer.tastes.judge(sight) == impression)
+}
+
+// How far those looks moved the writer's goodwill. If there were too few, they count for nothing.
+spec fn weight_of(writer: Spectator, sights: [Sight], scene: Int, impression: Impression) -> Int {
+  looks = looks_at(writer, sights, scene, impression)
+  if looks >= 5 { looks * impression.goodwill.abs() } else { 0 }
+}
+
+spec fn weight_like(writer: Spectator, sights: [Sight], sight: Sight) -> Int {
+  weight_of(writer, sights, sight.scene, writer.tastes.judge(sight))
+}
+
 fn high_point(writer: Spectator) -> Sight? {
   most_memorable(writer, writer.seen.filter(sight => writer.tastes.judge(sight).is_enjoyment()))
 }
@@ -64,14 +113,27 @@ fn low_point(writer: Spectator) -> Sight? {
 // Picks a sight from whichever scene and impression moved the writer's goodwill the most in all.
 fn most_memorable(writer: Spectator, sights: [Sight]) -> Sight? {
   claim if result is some(sight) { sights.has(sight) }
+  spec top = if result is some(sight) { weight_like(writer, sights, sight) } else { 0 }
+  claim result is none or top > 0
+  claim every sight in sights { weight_like(writer, sights, sight) <= top }
 
   var looks = Map<(Int, Impression), Int>()
-  for sight in sights {
+  for at, sight in sights {
+    invariant every scene: Int {
+      every impression: Impression {
+        (looks.get((scene, impression)) else 0) == looks_at(writer, sights[..at], scene, impression)
+      }
+    }
+
     looks.get_or_insert((sight.scene, writer.tastes.judge(sight)), 0) += 1
   }
 
   var best: Sight? = none, best_weight = 0
-  for sight in sights {
+  for at, sight in sights {
+    invariant best_weight == if best is some(it) { weight_like(writer, sights, it) } else { 0 }
+    invariant best is none or best_weight > 0
+    invariant every it in sights[..at] { weight_like(writer, sights, it) <= best_weight }
+
     impression = writer.tastes.judge(sight)
     count = looks.get((sight.scene, impression)) else 0
     weight = count * impression.goodwill.abs()

@@ -9,6 +9,8 @@ pub fn sit_through(edit spectator: Spectator, scene: Int, kind: Kind, fps: Int, 
   }
 }
 
+pub fn review_of(stars: Stars, take remarks: List<Remark>) -> Review { Review { stars, remarks } }
+
 test "a review praises the scene that gave most, and faults the one that cost most" {
   var writer = Spectator(critic)
   sit_through(edit writer, 0, :speech, fps: 15, looks: 30)

@@ -1,4 +1,4 @@
-import ./review { Remark, Stars, review_by, sit_through }
+import ./review { Remark, Stars, review_by, review_of, sit_through }
 import ./riders { Rider, play, play_spells }
 import ./spectator { Spectator }
 import ./studio { Length, compose }
@@ -13,7 +13,7 @@ test "a review tells its evening in order" {
     Remark { scene: 0, point: :nap },
     Remark { scene: 2, point: :walkout(:too_fast) },
   ]
-  expect write_out(Review { stars: 1, remarks }, film, 0)
+  expect write_out(review_of(1, remarks), film, 0)
     == "I rested my eyes during the speech in the high street. "
       + "The chase in the woods had me on the edge of the bench. "
       + "The kiss on the pier was so fast that it looked like two hens pecking. I went home."
