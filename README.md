@@ -24,7 +24,9 @@ It's written in Stet, whose pages are experimental. It has been tried only in Ch
   who needs a bright lamp, which takes a fast wheel. The bar under each bench is the patience that's
   left. Someone who's dozing sees nothing, and so holds nothing against you.
 - **Read the reviews.** Anyone who walks out gives one star. The rest give two to five, by how much
-  of what they saw they could find no fault with.
+  of what they saw they could find no fault with. A review tells of its writer's first nap, and of
+  where they walked out or else of the worst fault that they saw for a second or more. It praises the
+  scene that pleased them most, among those that it doesn't otherwise mention.
 
 There are 9,999 films at each of three lengths. The address names the film, so a friend can ride the
 same one. The browser keeps your best total for each length, and whether the piano is muted.
@@ -53,6 +55,17 @@ same one. The browser keeps your best total for each length, and whether the pia
   that they did feel there, or a nap that they did take.
 - Only tested: putting remarks into words, giving every scene a name of its own, and printing each
   review beside its writer.
+
+**A review never praises a scene that it also complains of, walks out of, or reports a nap in.**
+A nap and a complaint may be about the same scene. A slip or a nap that the review doesn't mention
+doesn't cost a scene its praise.
+- Proved: no review has another kind of remark about the scene that it praises.
+- Proved: a review praises one scene at most, and it's the one that pleased its writer most among
+  those that it doesn't otherwise mention. Each kind of enjoyment in a scene is weighed separately, by
+  how strong it was and how long it lasted, and counts once it adds up to five looks, which is a
+  second. There's no praise only if none of those scenes has one that counts.
+- Only tested: which nap and which fault are mentioned, that a tie for the praise goes to the earlier
+  scene, and the wording and printing, as above.
 
 It's also proved that pushing the pedals always tires the rider, that resting never does, and that a
 wheel that isn't pushed slows down.

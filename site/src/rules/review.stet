@@ -16,7 +16,7 @@ pub type Review { pub readonly stars: Stars, pub readonly remarks: List<Remark> 
     }
   }
 
-// A fault that lasted for fewer looks than this, which is a second, isn't worth writing about.
+// A feeling that lasted for fewer looks than this, which is a second, isn't worth writing about.
 const fewest_looks = 5
 
 pub fn review_by(writer: Spectator) -> Review {
@@ -46,16 +46,17 @@ pub fn review_by(writer: Spectator) -> Review {
   }
 
   var remarks = List<Remark>()
-  if high_point(writer) is some(sight) {
-    remarks.push(Remark { scene: sight.scene, point: :praise(writer.tastes.judge(sight)) })
-  }
-
   if writer.naps.first() is some(scene) { remarks.push(Remark { scene, point: :nap }) }
   if writer.has_left() {
     sight = writer.seen[writer.seen.size - 1]
     remarks.push(Remark { scene: sight.scene, point: :walkout(writer.tastes.judge(sight)) })
   } else if low_point(writer) is some(sight) {
     remarks.push(Remark { scene: sight.scene, point: :complaint(writer.tastes.judge(sight)) })
+  }
+
+  // Praise is chosen last, so that it can keep clear of the scenes above.
+  if high_point(writer, remarks) is some(sight) {
+    remarks.insert(0, Remark { scene: sight.scene, point: :praise(writer.tastes.judge(sight)) })
   }
 
   Review { stars: stars_from(writer), remarks }
@@ -102,8 +103,26 @@ spec fn weight_like(writer: Spectator, sights: [Sight], sight: Sight) -> Int {
   weight_of(writer, sights, sight.scene, writer.tastes.judge(sight))
 }
 
-fn high_point(writer: Spectator) -> Sight? {
-  most_memorable(writer, writer.seen.filter(sight => writer.tastes.judge(sight).is_enjoyment()))
+// The best of the scenes that none of the other remarks is about.
+fn high_point(writer: Spectator, others: [Remark]) -> Sight? {
+  proved require every other in others { other.point is not :praise(_) }
+  claim every sight in writer.seen {
+    if could_praise(writer, sight, others) {
+      result is some(best)
+        and weight_like(writer, writer.seen, best) >= weight_like(writer, writer.seen, sight)
+    }
+  }
+
+  enjoyed = writer.seen.filter(sight => {
+    writer.tastes.judge(sight).is_enjoyment() and others.all(other => other.scene != sight.scene)
+  })
+
+  // Leaving out some scenes takes nothing from the weight of the rest.
+  prove every sight in enjoyed {
+    weight_like(writer, enjoyed, sight) == weight_like(writer, writer.seen, sight)
+  }
+
+  most_memorable(writer, enjoyed)
 }
 
 fn low_point(writer: Spectator) -> Sight? {

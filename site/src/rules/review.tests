@@ -50,4 +50,53 @@ test "a nap is mentioned, and costs no stars" {
   expect review_by(writer) == Review { stars: 5, remarks: [Remark { scene: 0, point: :nap }] }
 }
 
+test "praise passes over both a nap and a complaint, and a tie goes to the earlier scene" {
+  var writer = Spectator(Tastes { ..critic, is_sleepy: true })
+  sit_through(edit writer, 0, :kiss, fps: 10, looks: 20)
+  sit_through(edit writer, 0, :kiss, fps: 5, looks: 15)
+  sit_through(edit writer, 1, :kiss, fps: 10, looks: 60)
+  sit_through(edit writer, 1, :kiss, fps: 25, looks: 16)
+  sit_through(edit writer, 2, :speech, fps: 15, looks: 5)
+  sit_through(edit writer, 3, :chase, fps: 25, looks: 5)
+  expect review_by(writer).remarks == [
+    Remark { scene: 2, point: :praise(:pleased) },
+    Remark { scene: 0, point: :nap },
+    Remark { scene: 1, point: :complaint(:too_fast) },
+  ]
+}
+
+test "there's no praise if the only other scene was enjoyed for less than a second" {
+  var writer = Spectator(critic)
+  sit_through(edit writer, 0, :kiss, fps: 10, looks: 20)
+  sit_through(edit writer, 0, :kiss, fps: 25, looks: 5)
+  sit_through(edit writer, 1, :speech, fps: 15, looks: 4)
+  expect review_by(writer).remarks == [Remark { scene: 0, point: :complaint(:too_fast) }]
+}
+
+test "a second nap isn't mentioned, so it doesn't cost a scene its praise" {
+  var writer = Spectator(Tastes { ..critic, is_sleepy: true })
+  sit_through(edit writer, 0, :sunset, fps: 7, looks: 45)
+  sit_through(edit writer, 1, :kiss, fps: 10, looks: 5)
+  sit_through(edit writer, 1, :kiss, fps: 5, looks: 15)
+  sit_through(edit writer, 2, :speech, fps: 15, looks: 70)
+  sit_through(edit writer, 2, :speech, fps: 25, looks: 16)
+  expect writer.naps == [0, 1]
+  expect review_by(writer).remarks == [
+    Remark { scene: 1, point: :praise(:delighted) },
+    Remark { scene: 0, point: :nap },
+    Remark { scene: 2, point: :complaint(:too_fast) },
+  ]
+}
+
+test "a walkout is the only fault mentioned, so a worse one doesn't cost a scene its praise" {
+  var writer = Spectator(critic)
+  sit_through(edit writer, 0, :kiss, fps: 10, looks: 5)
+  sit_through(edit writer, 0, :kiss, fps: 25, looks: 19)
+  sit_through(edit writer, 1, :speech, fps: 25, looks: 1)
+  expect review_by(writer).remarks == [
+    Remark { scene: 0, point: :praise(:delighted) },
+    Remark { scene: 1, point: :walkout(:too_fast) },
+  ]
+}
+
 expect [5, 6, 12, 13, 22, 23].map(stars_for) == [5, 4, 4, 3, 3, 2]
