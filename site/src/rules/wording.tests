@@ -82,6 +82,31 @@ test "praise passes from the scene of a walkout to the next best" {
     )
 }
 
+test "everyone but Rosa finds a sprint too fast, and most praise a speech that was spared it" {
+  left_pie_fight = Remark { scene: 1, point: :walkout(:too_fast) }
+  for writer in play_spells(1, :short, []).audience[..rosa] {
+    expect review_by(writer) == review_of(1, [left_pie_fight])
+  }
+
+  left_chase = Remark { scene: 2, point: :walkout(:too_fast) }
+  delighted = Remark { scene: 0, point: :praise(:delighted) }
+  pleased = Remark { scene: 0, point: :praise(:pleased) }
+  tickled = Remark { scene: 0, point: :praise(:tickled) }
+  expect play_spells(1, :short, [2s, 2s]).audience[..rosa].map(review_by) == [
+    review_of(1, [delighted, left_pie_fight]),
+    review_of(1, [pleased, left_pie_fight]),
+    review_of(1, [delighted, left_chase]),
+    review_of(1, [pleased, left_pie_fight]),
+    review_of(1, [pleased, left_pie_fight]),
+    review_of(1, [left_pie_fight]),
+    review_of(1, [pleased, left_pie_fight]),
+    review_of(1, [pleased, left_chase]),
+    review_of(1, [left_pie_fight]),
+    review_of(1, [tickled, left_pie_fight]),
+    review_of(1, [delighted, left_pie_fight]),
+  ]
+}
+
 fn gruff_after_a_slip(looks: Int) -> Spectator {
   var writer = Spectator(villagers[gruff].tastes)
   sit_through(edit writer, 0, :speech, fps: 15, looks: 20)
