@@ -4,8 +4,15 @@ import ./dashboard { Dashboard }
 import ./gazette { Gazette }
 import ./guests { Guests }
 import ./program { Program }
+import ./rules/reel { Reel }
+import ./rules/show { Show }
 import ./sound
 import ./theater { Theater }
+
+// Only the loop that paints the stage can move the film, so its claims cover the whole page.
+claim never uses Reel.turn except [Show.run]
+claim never uses Show.run except [cinema.advance]
+claim never uses cinema.advance except [theater.project]
 
 view Page() {
   <main

@@ -84,6 +84,9 @@ fn change_reels() {
 
 // The stage calls this before each picture that it paints, so it paints every frame of the film.
 pub fn advance(elapsed_ms: Int) {
+  // A run moves the film by a frame at most, so a second one could pass a frame that's unpainted.
+  claim Show.run.calls.size <= 1
+
   if @phase != :running { return }
   frame = @show.reel.frame
   @show.run(elapsed_ms, @is_pedaling)
@@ -94,6 +97,12 @@ pub fn advance(elapsed_ms: Int) {
 fn bring_up_the_lights() {
   @holders = Set<Holder>()
   @phase = :over
+}
+
+// Saving may run other handlers, so it's kept out of `advance`, whose calls a proof has to count.
+task keep_the_best {
+  run while @phase == :over
+
   (name, earned) = (@length.name, @stars)
   @bests.change(it => it.stars[name] = max(earned, it.stars.get(name) else 0))
 }

@@ -58,3 +58,20 @@ test "each length has its own best, which a reload keeps and a worse show doesn'
   expect tab.count(css("#gazette")) == 1
   expect billing(tab) == "Film No. 1 · Best epic: 41 stars"
 }
+
+test "a better show raises the best at once, and a show that's given up sets none" {
+  set_time_limit(120s)
+  tab = open_cinema()
+  tab.store(:local, "pedal-cinema-bests", `{"stars":{"short":11}}`)
+  tab.press("space")
+  tab.press("escape")
+  tab.click("Start over")
+  expect billing(tab) == "Film No. 1 · Best short: 11 stars"
+  let_it_stall(tab)
+  expect billing(tab) == "Film No. 1 · Best short: 12 stars"
+
+  tab.click("Feature")
+  expect billing(tab) == "Film No. 1"
+  let_it_stall(tab)
+  expect billing(tab) == "Film No. 1 · Best feature: 12 stars"
+}

@@ -43,6 +43,18 @@ fn paint_backdrop(canvas: HTMLCanvasElement) {
 }
 
 fn project(canvas: HTMLCanvasElement) {
+  // The show doesn't move on until it has been painted, and the browser has shown that picture.
+  claim before cinema.advance(_) {
+    after cinema.advance(_) returned _ { Stage.paint returned _ }
+  }
+
+  claim before cinema.advance(_) {
+    after Stage.paint(_) returned _ { Window.next_frame returned _ }
+  }
+
+  // What's painted is the show as it stands, and not an earlier copy.
+  claim before Stage.paint(_, _, painted) { identical(painted, cinema.show) }
+
   pen = Pen { context: canvas.get_context("2d") else return }
   var stage = Stage()
   var last_frame = await Window.next_frame()

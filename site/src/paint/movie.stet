@@ -10,6 +10,11 @@ import ./sets { floor, frame_height, frame_width, paint_set }
 data Shot { scene: Scene, frame: Int, progress: F64 }
 
 pub fn paint_frame(pen: Pen, area: Area, scene: Scene, frame: Int) {
+  // A scene's first 24 frames are its title card, and each later one is the next of its action.
+  claim paint_card.calls.size == if frame < scene.start + 24 { 1 } else { 0 }
+  claim paint_action.calls.size == if frame < scene.start + 24 { 0 } else { 1 }
+  claim before paint_action(_, acted, step) { acted == scene and step == frame - scene.start - 24 }
+
   in_frame(pen, area, () => {
     if scene.is_card(frame) {
       paint_card(pen, "THE {scene.kind.label.upper_ascii()}", scene.place.phrase)

@@ -34,6 +34,17 @@ pub fn Stage.follow(edit self, show: Show, elapsed_seconds: F64) {
 }
 
 pub fn Stage.paint(self, pen: Pen, show: Show) {
+  // While the film runs, each picture has the frame that's in the gate, and no other.
+  spec is_running = show.has_begun() and not show.reel.has_run_out
+  claim movie.paint_frame.calls.size == if is_running { 1 } else { 0 }
+  claim before movie.paint_frame(_, _, scene, frame) {
+    frame == show.reel.frame and scene == show.reel.film.scenes[show.reel.scene_index]
+  }
+
+  // The canvas isn't cleared once the frame is on it, and no notice covers the frame.
+  claim before Pen.begin(_, _, _) { movie.paint_frame never called }
+  claim if is_running { movie.paint_notice never called }
+
   green = layout.current()
   pen.begin(green.width, green.height)
   machine.paint_beam(pen, green, show.bicycle.brightness)
