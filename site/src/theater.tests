@@ -1,4 +1,4 @@
-// These read the canvases back. They use short film No. 1, which has 919 frames: a speech, a pie
+// These read the canvases back. Most use short film No. 1, which has 919 frames: a speech, a pie
 // fight from frame 114, a chase from 274, a sunset from 494, a chase from 585 and a kiss from 805.
 import test_tabs { BrowserTab, TestColor, css, wait }
 import ./helpers { gauge, open_cinema }
@@ -25,6 +25,53 @@ test "the screen is as bright as the lamp, and dims as the wheel runs down" {
     expect gauge(tab, "lamp") == "{lamp}%"
     expect (color_in(tab, "#stage", 716, 44).r - (35 + 211 * lamp / 100)).abs() <= 2
   }
+}
+
+// A card is black from edge to edge, and every other frame has a pale sky.
+fn shows_card(tab: BrowserTab) -> Bool { color_in(tab, "#stage", 708, 36).r < 100 }
+
+// In a chase, the ground has a dark mark that's 18 long. It comes round every 216, and is 11
+// further left in each frame, so its two ends tell a frame from those on either side.
+fn shows_chase_step(tab: BrowserTab, step: Int) -> Bool {
+  left = F64(700 + (-11 * step).floor_mod(216))
+  [left + 3, left + 15].all(x => 120 < color_in(tab, "#stage", x, 286).r < 155)
+}
+
+test "the screen shows each frame in turn, and a slow browser slows the film" {
+  set_time_limit(5m)
+
+  // Film No. 8's second scene is a chase, which a sprinter reaches at top speed.
+  tab = open_cinema("/?film=8")
+  tab.resize(1280, 800)
+  tab.key_down("space")
+  wait(5300ms)
+  tab.set_frame_rate(40)
+  expect tab.name_of(css("#stage")).contains("the speech") and not shows_card(tab)
+  while not tab.name_of(css("#stage")).contains("the chase") { wait(25ms) }
+  expect gauge(tab, "speed") == "30.0 fps"
+
+  // The card's 24 frames take 32 pictures.
+  for _ in 0..32 {
+    expect shows_card(tab)
+    wait(25ms)
+  }
+
+  // In the next second, each picture has the same frame as the last one, or the frame after it.
+  expect shows_chase_step(tab, 0)
+  var step = 0
+  for _ in 0..40 {
+    wait(25ms)
+    if not shows_chase_step(tab, step) { step += 1 }
+    expect shows_chase_step(tab, step)
+  }
+
+  expect step == 30
+
+  // Ten pictures a second can show only ten frames. The test's browser paints a few extra pictures
+  // at the end of a wait, with no time between them, and those may bring one more.
+  tab.set_frame_rate(10)
+  wait(1s)
+  expect shows_chase_step(tab, 40) or shows_chase_step(tab, 41)
 }
 
 // A speed's height on the strip.
