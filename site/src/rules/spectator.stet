@@ -29,6 +29,14 @@ pub type Spectator {
   claim every sight in @seen { 0 <= sight.scene <= @last_scene }
   claim every scene in @naps { 0 <= scene <= @last_scene }
   claim @last_scene >= 0
+  // They nodded off only in scenes that they saw, and a sleeper's last sight is where it happened.
+  claim every scene in @naps { @seen.any(sight => sight.scene == scene) }
+  claim if @nap_left > 0 { @seen.last() is some(sight) and @naps.last() == sight.scene }
+  claim 0 <= @nap_left <= nap_length
+  // Someone who has left stays as they were, whatever method is added later.
+  claim every method {
+    if old @goodwill <= 0 { identical(self, old self) }
+  }
 
 // Each sight adds to someone's goodwill or takes from it, and it never exceeds their patience.
 spec fn goodwill_after(tastes: Tastes, seen: [Sight]) -> Int {
@@ -39,13 +47,22 @@ spec fn goodwill_after(tastes: Tastes, seen: [Sight]) -> Int {
 
 pub fn Spectator.new(tastes: Tastes) -> Spectator {
   claim not result.has_left() and result.seen.is_empty() and result.last_scene == 0
+  claim result.tastes == tastes and result.naps.is_empty() and not result.is_asleep()
 
   Spectator { tastes, goodwill: tastes.temper.patience }
 }
 
-pub fn Spectator.has_left(self) -> Bool { @goodwill <= 0 }
+pub fn Spectator.has_left(self) -> Bool {
+  claim result == (goodwill_after(@tastes, @seen) <= 0)
 
-pub fn Spectator.is_asleep(self) -> Bool { @nap_left > 0 }
+  @goodwill <= 0
+}
+
+pub fn Spectator.is_asleep(self) -> Bool {
+  claim result == (@nap_left != 0)
+
+  @nap_left > 0
+}
 
 // How much of their patience they have left, from 0 to 1.
 pub fn Spectator.mood(self) -> F64 { F64(max(@goodwill, 0)) / F64(@tastes.temper.patience) }
@@ -64,6 +81,13 @@ pub fn Spectator.watch(edit self, sight: Sight) {
   claim if @has_left() and not old @has_left() {
     is_looking and @tastes.judge(sight).is_complaint()
   }
+
+  // A nap is recorded just when they fall asleep, and in the scene that's then on the screen.
+  claim @naps == if is_looking and @is_asleep() { old @naps + [sight.scene] } else { old @naps }
+
+  // They sleep through the next 30 looks, and then wake.
+  claim if is_looking and @is_asleep() { @nap_left == 30 }
+  claim if old @is_asleep() and not old @has_left() { @nap_left == old @nap_left - 1 }
 
   claim @tastes == old @tastes
 

@@ -36,3 +36,21 @@ test "a sleepy spectator nods off at a dragging scene, and holds nothing against
   look(edit spectator, Sight { ..rushed, speed: 0, brightness: 0 }, 30)
   expect not spectator.is_asleep() and spectator.goodwill == 50
 }
+
+test "a nap belongs to the scene where it began, even if it lasts into the next" {
+  var spectator = Spectator(Tastes { ..critic, is_sleepy: true })
+  look(edit spectator, Sight { ..dragging, scene: 1 }, 14)
+  look(edit spectator, Sight { ..dragging, scene: 2 }, 1)
+  look(edit spectator, Sight { ..perfect, scene: 3 }, 29)
+  expect spectator.is_asleep() and spectator.naps == [2] and spectator.seen.size == 15
+}
+
+test "a dull scene puts the sleepy to sleep in 3 seconds, and anyone else in 9" {
+  (is_sleepy, looks) = each((true, 15), (false, 44))
+  dull = Sight { ..perfect, kind: :kiss, speed: 10_000 }
+  var spectator = Spectator(Tastes { ..critic, is_sleepy })
+  look(edit spectator, dull, looks - 1)
+  expect not spectator.is_asleep()
+  look(edit spectator, dull, 1)
+  expect spectator.is_asleep()
+}
