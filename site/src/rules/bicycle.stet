@@ -41,7 +41,11 @@ pub type Bicycle {
   claim 0 <= @ticks_still <= ticks_to_relax
   claim @has_cramp or @energy > 0
 
-pub fn Bicycle.new() -> Bicycle { Bicycle {} }
+pub fn Bicycle.new() -> Bicycle {
+  claim result.speed == 0
+
+  Bicycle {}
+}
 
 pub fn Bicycle.legs(self) -> Percent { @energy * 100 / fresh_legs }
 
@@ -57,6 +61,10 @@ pub fn Bicycle.tick(edit self, is_pedaling: Bool) {
 
   // Without the pedals, the wheel slows until it stops.
   claim @is_pushing or @speed < old @speed or @speed == 0
+
+  // With them it speeds up, if it can, but only by a little at a time.
+  claim if @is_pushing { @speed > old @speed or @speed == top_speed }
+  claim @speed <= old @speed + 125
 
   @is_pushing = is_pedaling and not @has_cramp
   push = if @is_pushing { push_from(@energy) } else { 0 }

@@ -21,6 +21,7 @@ pub type Reel {
 
 pub fn Reel.new(take film: Film) -> Reel {
   claim result.frame == 0 and result.scene_index == 0 and not result.has_run_out
+  claim result.distance() == 0 and identical(result.film, film)
 
   Reel { film }
 }
@@ -30,15 +31,21 @@ pub fn Reel.scene(self) -> Scene { @film.scenes[@scene_index] }
 // How far the film has run, in frames, with the part of one that's been pulled so far.
 pub fn Reel.position(self) -> F64 { F64(@frame) + F64(@pull) / F64(pull_per_frame) }
 
+// How far the wheel has driven the film, in hundred-thousandths of a frame.
+pub spec fn Reel.distance(self) -> Int { @frame * 100_000 + @pull }
+
 pub fn Reel.turn(edit self, speed: Speed) {
   // Frames pass in order, with none skipped, and so do scenes.
   claim @frame == old @frame or @frame == old @frame + 1
   claim @scene_index == old @scene_index or @scene_index == old @scene_index + 1
 
   // The film moves exactly as far as the wheel drives it.
-  claim @has_run_out
-    or @frame * pull_per_frame + @pull == old @frame * pull_per_frame + old @pull + speed
+  claim @distance() == old @distance() + if @has_run_out { 0 } else { speed }
   claim identical(@film, old @film)
+
+  // It runs out just when its last frame has had its full turn in the gate.
+  spec length = (old @film).scenes[(old @film).scenes.size - 1].end * 100_000
+  claim @has_run_out == (old @has_run_out or old @distance() + speed >= length)
 
   if @has_run_out { return }
   if @pull + speed < pull_per_frame {

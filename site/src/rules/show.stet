@@ -26,18 +26,31 @@ pub type Show {
 }
   // Nobody has been there for a scene that hasn't played yet.
   claim every spectator in @audience { spectator.last_scene <= @reel.scene_index }
+  // The wheel starts from rest, so the first run of six ticks can't get past the first frame.
+  claim @ticks >= 0 and @lag_ms <= longest_lag_ms
+  claim if @ticks <= 6 {
+    @bicycle.speed <= 125 * @ticks and @reel.distance() <= 750 * @ticks and not @reel.has_run_out
+  }
 
 pub fn Show.new(take film: Film, tastes: [Tastes]) -> Show {
-  claim result.reel.frame == 0
+  claim result.reel.frame == 0 and identical(result.reel.film, film) and not result.has_begun()
 
   Show { reel: Reel(film), audience: tastes.map(it => Spectator(it)) }
 }
 
 pub fn Show.seated_count(self) -> Int { @audience.count(spectator => not spectator.has_left()) }
 
-pub fn Show.has_begun(self) -> Bool { @ticks > 0 }
+pub fn Show.has_begun(self) -> Bool {
+  claim result == (@ticks != 0)
 
-pub fn Show.is_over(self) -> Bool { @reel.has_run_out or @seated_count() == 0 }
+  @ticks > 0
+}
+
+pub fn Show.is_over(self) -> Bool {
+  claim result == (@reel.has_run_out or @audience.all(spectator => spectator.has_left()))
+
+  @reel.has_run_out or @seated_count() == 0
+}
 
 // What's on the screen now.
 pub fn Show.sight(self) -> Sight {
@@ -58,6 +71,17 @@ pub fn Show.sight(self) -> Sight {
 // so a slow browser slows the whole show down, and doesn't drop frames.
 pub fn Show.run(edit self, elapsed_ms: Int, is_pedaling: Bool) {
   claim @reel.frame == old @reel.frame or @reel.frame == old @reel.frame + 1
+  claim identical(@reel.film, old @reel.film)
+
+  // No notice takes the place of the first frame or the last. Each is on the screen for a picture.
+  claim if @reel.frame != old @reel.frame { old @has_begun() and not @reel.has_run_out }
+
+  // The show keeps to the clock, and stops short only at a new frame or at its end.
+  claim @ticks * 10 + @lag_ms == old @ticks * 10 + min(old @lag_ms + elapsed_ms, 60)
+  claim @lag_ms < 10 or @reel.frame != old @reel.frame or @is_over()
+  claim if @ticks != old @ticks { @ticks > old @ticks and @lag_ms >= 0 and not old @is_over() }
+  claim Show.tick.calls.size == @ticks - old @ticks
+
   claim @audience.size == old @audience.size
   claim every seat, spectator in old @audience {
     if spectator.has_left() { identical(@audience[seat], spectator) }
@@ -73,6 +97,11 @@ pub fn Show.run(edit self, elapsed_ms: Int, is_pedaling: Bool) {
 
 fn Show.tick(edit self, is_pedaling: Bool) {
   claim @reel.frame == old @reel.frame or @reel.frame == old @reel.frame + 1
+  claim @ticks == old @ticks + 1 and @lag_ms == old @lag_ms
+
+  // The wheel that the audience judges is the one that drives the film.
+  claim @reel.has_run_out or @reel.distance() == old @reel.distance() + @bicycle.speed
+
   claim @audience.size == old @audience.size
   claim every seat, before in old @audience { is_fair_step(before, @audience[seat], @sight()) }
 
