@@ -35,6 +35,12 @@ pub type Show {
 pub fn Show.new(take film: Film, tastes: [Tastes]) -> Show {
   claim result.reel.frame == 0 and identical(result.reel.film, film) and not result.has_begun()
 
+  // Everyone arrives with their own tastes, awake, and having seen nothing.
+  claim result.audience.size == tastes.size
+  claim every seat, spectator in result.audience {
+    spectator.tastes == tastes[seat] and spectator.seen.is_empty() and not spectator.is_asleep()
+  }
+
   Show { reel: Reel(film), audience: tastes.map(it => Spectator(it)) }
 }
 
@@ -56,6 +62,7 @@ pub fn Show.is_over(self) -> Bool {
 pub fn Show.sight(self) -> Sight {
   claim result.speed == @bicycle.speed and result.brightness == @bicycle.brightness
   claim result.scene == @reel.scene_index and result.kind == @reel.film.scenes[result.scene].kind
+  claim result.is_card == (@reel.frame < @reel.film.scenes[result.scene].start + 24)
 
   scene = @reel.scene()
   Sight {
@@ -87,6 +94,13 @@ pub fn Show.run(edit self, elapsed_ms: Int, is_pedaling: Bool) {
     if spectator.has_left() { identical(@audience[seat], spectator) }
   }
 
+  // The audience takes a look at every 20th tick, and nothing else changes them.
+  claim if @ticks / 20 == old @ticks / 20 {
+    identical(@audience, old @audience)
+  } else {
+    last Show.sight returned sight and have_looked(old @audience, @audience, sight)
+  }
+
   frame = @reel.frame
   @lag_ms = min(@lag_ms + elapsed_ms, longest_lag_ms)
   while @lag_ms >= ms_per_tick and @reel.frame == frame and not @is_over() {
@@ -103,7 +117,11 @@ fn Show.tick(edit self, is_pedaling: Bool) {
   claim @reel.has_run_out or @reel.distance() == old @reel.distance() + @bicycle.speed
 
   claim @audience.size == old @audience.size
-  claim every seat, before in old @audience { is_fair_step(before, @audience[seat], @sight()) }
+  claim if @ticks % 20 == 0 {
+    have_looked(old @audience, @audience, @sight())
+  } else {
+    identical(@audience, old @audience)
+  }
 
   @bicycle.tick(is_pedaling)
   @reel.turn(@bicycle.speed)
@@ -122,12 +140,19 @@ fn show_to(edit audience: List<Spectator>, sight: Sight) {
   for edit spectator in audience { spectator.watch(sight) }
 }
 
-// A spectator keeps their tastes, and sees nothing but what's on the screen. If they leave, their
-// last scene is the one that's playing, and after that nothing about them changes.
-spec fn is_fair_step(before: Spectator, after: Spectator, on_screen: Sight) -> Bool {
+spec fn have_looked(before: [Spectator], after: [Spectator], on_screen: Sight) -> Bool {
+  after.size == before.size
+    and every seat, spectator in before { has_looked(spectator, after[seat], on_screen) }
+}
+
+// A spectator keeps their tastes, and sees what's on the screen unless they're asleep. That scene
+// is their last so far, and any new nap is in it. Once they've left, nothing about them changes.
+spec fn has_looked(before: Spectator, after: Spectator, on_screen: Sight) -> Bool {
   if before.has_left() { return identical(after, before) }
 
+  nods_off = after.is_asleep() and not before.is_asleep()
   after.tastes == before.tastes
-    and (after.seen == before.seen or after.seen == before.seen + [on_screen])
-    and (not after.has_left() or after.last_scene == on_screen.scene)
+    and after.last_scene == on_screen.scene
+    and after.seen == (if before.is_asleep() { before.seen } else { before.seen + [on_screen] })
+    and after.naps == (if nods_off { before.naps + [on_screen.scene] } else { before.naps })
 }
