@@ -59,6 +59,19 @@ pub fn Bicycle.tick(edit self, is_pedaling: Bool) {
   // Pedaling always tires the rider, and resting never does.
   claim if @is_pushing { @energy < old @energy } else { @energy >= old @energy }
 
+  // Legs don't recover until they've been still for over a third of a second, so tapping is no
+  // rest.
+  claim if @is_pushing { @ticks_still == 0 } else { @ticks_still <= old @ticks_still + 1 }
+  claim if @energy > old @energy { @ticks_still > 35 }
+
+  // A cramp comes just when the legs run out, and lasts until they're a quarter restored.
+  claim @has_cramp == if old @has_cramp { @energy * 4 < fresh_legs } else { @energy == 0 }
+
+  // The lamp follows the wheel, by one percent in each tick.
+  claim (@brightness - old @brightness).abs() <= 1
+  claim (@brightness - glow_at(@speed)).abs()
+    == max((old @brightness - glow_at(@speed)).abs() - 1, 0)
+
   // Without the pedals, the wheel slows until it stops.
   claim @is_pushing or @speed < old @speed or @speed == 0
 
@@ -92,4 +105,11 @@ fn drag_at(speed: Speed) -> Int { friction + speed / 600 }
 pub fn glow_at(speed: Speed) -> Percent {
   shortfall = max(full_lamp_speed - speed, 0)
   100 - 100 * shortfall * shortfall / (full_lamp_speed * full_lamp_speed)
+}
+
+// A still wheel gives no light, and a faster one never gives less.
+pub proof fn speed_gives_light(slower: Speed, faster: Speed) {
+  require slower <= faster
+
+  claim glow_at(0) == 0 and glow_at(slower) <= glow_at(faster)
 }

@@ -48,9 +48,18 @@ pub table Impression | goodwill: Int | drowsiness: Int {
   delighted          | 6             | -4
 }
 
-pub fn Impression.is_complaint(self) -> Bool { @goodwill < 0 }
+pub fn Impression.is_complaint(self) -> Bool {
+  claim result == (self is :stalled | :too_dark | :too_slow | :too_fast)
 
-pub fn Impression.is_enjoyment(self) -> Bool { self is :tickled | :pleased | :delighted }
+  @goodwill < 0
+}
+
+pub fn Impression.is_enjoyment(self) -> Bool {
+  // Boredom earns a point of goodwill, and anything that's enjoyed earns more.
+  claim result == (@goodwill > 1)
+
+  self is :tickled | :pleased | :delighted
+}
 
 // Below this speed, the picture is as good as stopped.
 const stall_speed = 2 * fps
@@ -65,7 +74,23 @@ pub fn Tastes.judge(self, sight: Sight) -> Impression {
   claim (result == :stalled) == (sight.speed < 2 * fps)
 
   // Nobody is impossible to please: a scene at its best speed, well lit, gets no complaint.
-  claim if sight.is_at_best_speed() and sight.brightness >= 65 { not result.is_complaint() }
+  spec slowest = sight.kind.slowest * 1000
+  spec fastest = sight.kind.fastest * 1000
+  claim if slowest <= sight.speed <= fastest and sight.brightness >= 65 {
+    not result.is_complaint()
+  }
+
+  // They complain of all that their tastes don't forgive. A title card only has to keep moving.
+  spec is_forgiven = slowest - @pace.forgives_below * 1000 <= sight.speed
+    and sight.speed <= fastest + @pace.forgives_above * 1000
+    and sight.brightness >= @eyes.needs
+  claim result.is_complaint() == (sight.speed < 2000 or not (sight.is_card or is_forgiven))
+
+  // Enjoyment is true of what was seen, too.
+  claim if result.is_enjoyment() { not sight.is_card }
+  claim if result == :tickled { @pace == :brisk and sight.speed > fastest }
+  claim if result is :pleased | :delighted { slowest <= sight.speed <= fastest }
+  claim if result == :delighted { sight.kind == @favorite }
 
   if sight.speed < stall_speed { return :stalled }
   if sight.is_card { return :waiting }
@@ -78,4 +103,13 @@ pub fn Tastes.judge(self, sight: Sight) -> Impression {
   if not sight.is_at_best_speed() { return :content }
   if sight.kind == @favorite { return :delighted }
   if sight.kind == @bugbear { :bored } else { :pleased }
+}
+
+// Nobody holds it against a scene that it comes early or late, or that it's better lit.
+pub proof fn judged_on_its_merits(tastes: Tastes, sight: Sight, scene: Int, brighter: Percent) {
+  require brighter >= sight.brightness
+
+  claim tastes.judge(Sight { ..sight, scene }) == tastes.judge(sight)
+  claim tastes.judge(Sight { ..sight, brightness: brighter }).goodwill
+    >= tastes.judge(sight).goodwill
 }

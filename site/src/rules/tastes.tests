@@ -35,3 +35,24 @@ test "every kind of scene has a speed that's bright enough for the weakest eyes"
   kind = each(Kind.all)
   expect bicycle.glow_at((kind.fastest - 1) * fps) >= Eyes.weak.needs
 }
+
+test "each pace forgives just so much of a speech, whose best speeds are 13 to 17" {
+  (pace, slowest, fastest) = each(
+    (Pace.brisk, 13_000, 23_000),
+    (Pace.exacting, 13_000, 17_000),
+    (Pace.easygoing, 11_000, 19_000),
+    (Pace.leisurely, 9000, 17_000),
+  )
+  tastes = Tastes { ..rascal, pace }
+  expect tastes.judge(sight(:speech, slowest - 1)) == :too_slow
+  expect not tastes.judge(sight(:speech, slowest)).is_complaint()
+  expect not tastes.judge(sight(:speech, fastest)).is_complaint()
+  expect tastes.judge(sight(:speech, fastest + 1)) == :too_fast
+}
+
+test "each kind of eyes needs just so much light" {
+  (eyes, needs) = each((Eyes.keen, 25), (Eyes.ordinary, 40), (Eyes.weak, 65))
+  tastes = Tastes { ..rascal, eyes }
+  expect tastes.judge(sight(:speech, 15_000, brightness: needs - 1)) == :too_dark
+  expect tastes.judge(sight(:speech, 15_000, brightness: needs)) == :pleased
+}
