@@ -29,6 +29,20 @@ pub fn review_by(writer: Spectator) -> Review {
   // Anyone who walked out says where, and only they give a single star.
   claim writer.has_left() == result.remarks.any(remark => remark.point is :walkout(_))
   claim writer.has_left() == (result.stars == 1)
+  claim if writer.seen.all(sight => not writer.tastes.judge(sight).is_complaint()) {
+    result.stars == 5
+  }
+
+  // It tells of the first nap, and of a walkout or else the worst fault that lasted a second.
+  claim writer.naps.is_empty() or result.remarks.any(remark => remark.point is :nap)
+  claim result.remarks.count(remark => remark.point is :nap) <= 1
+  claim result.remarks.count(remark => remark.point is :complaint(_) | :walkout(_)) <= 1
+  claim every remark in result.remarks { is_worth_telling(remark, writer) }
+  claim every sight in writer.seen {
+    if not writer.has_left() and is_lasting_fault(writer, sight) {
+      result.remarks.any(remark => remark.point is :complaint(_))
+    }
+  }
 
   // Praise takes a second's enjoyment, and goes to the best of the scenes that aren't otherwise
   // mentioned. It's only left out if there's no such scene.
@@ -73,6 +87,30 @@ spec fn is_truthful(remark: Remark, writer: Spectator) -> Bool {
 
 spec fn felt(writer: Spectator, scene: Int, impression: Impression) -> Bool {
   writer.seen.any(sight => sight.scene == scene and writer.tastes.judge(sight) == impression)
+}
+
+spec fn is_worth_telling(remark: Remark, writer: Spectator) -> Bool {
+  match remark.point {
+    :nap => writer.naps.first() == remark.scene
+    :walkout(impression) => writer.seen.last() is some(last_straw)
+      and remark.scene == writer.last_scene
+      and impression == writer.tastes.judge(last_straw)
+    :complaint(impression) => is_worst_fault(writer, remark.scene, impression)
+    :praise(_) => true
+  }
+}
+
+spec fn is_lasting_fault(writer: Spectator, sight: Sight) -> Bool {
+  impression = writer.tastes.judge(sight)
+  impression.is_complaint() and looks_at(writer, writer.seen, sight.scene, impression) >= 5
+}
+
+spec fn is_worst_fault(writer: Spectator, scene: Int, impression: Impression) -> Bool {
+  looks_at(writer, writer.seen, scene, impression) >= 5 and every rival in writer.seen {
+    if is_lasting_fault(writer, rival) {
+      weight_like(writer, writer.seen, rival) <= weight_of(writer, writer.seen, scene, impression)
+    }
+  }
 }
 
 spec fn could_praise(writer: Spectator, sight: Sight, remarks: [Remark]) -> Bool {
@@ -126,7 +164,22 @@ fn high_point(writer: Spectator, others: [Remark]) -> Sight? {
 }
 
 fn low_point(writer: Spectator) -> Sight? {
-  most_memorable(writer, writer.seen.filter(sight => writer.tastes.judge(sight).is_complaint()))
+  claim if result is some(worst) {
+    is_worst_fault(writer, worst.scene, writer.tastes.judge(worst))
+  }
+
+  claim every sight in writer.seen {
+    if is_lasting_fault(writer, sight) { result is not none }
+  }
+
+  faults = writer.seen.filter(sight => writer.tastes.judge(sight).is_complaint())
+
+  // Leaving out the other impressions takes nothing from the weight of a fault.
+  prove every sight in faults {
+    weight_like(writer, faults, sight) == weight_like(writer, writer.seen, sight)
+  }
+
+  most_memorable(writer, faults)
 }
 
 // Picks a sight from whichever scene and impression moved the writer's goodwill the most in all.

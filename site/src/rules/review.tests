@@ -100,3 +100,24 @@ test "a walkout is the only fault mentioned, so a worse one doesn't cost a scene
 }
 
 expect [5, 6, 12, 13, 22, 23].map(stars_for) == [5, 4, 4, 3, 3, 2]
+
+test "the worst fault is the one that cost most, and a tie goes to the earlier scene" {
+  var writer = Spectator(Tastes { ..critic, temper: :saintly })
+  dark = Sight { scene: 0, kind: :speech, is_card: false, speed: 15_000, brightness: 10 }
+  for _ in 0..7 { writer.watch(dark) }
+  sit_through(edit writer, 1, :speech, fps: 0, looks: 5)
+  sit_through(edit writer, 2, :speech, fps: 25, looks: 6)
+
+  // They cost 56, 60 and 60.
+  expect review_by(writer).remarks == [Remark { scene: 1, point: :complaint(:stalled) }]
+}
+
+test "title cards don't water down the faults that cost stars" {
+  var writer = Spectator(critic)
+  card = Sight { scene: 0, kind: :speech, is_card: true, speed: 15_000, brightness: 100 }
+  for _ in 0..100 { writer.watch(card) }
+  expect review_by(writer) == Review { stars: 5, remarks: [] }
+  sit_through(edit writer, 0, :speech, fps: 15, looks: 7)
+  sit_through(edit writer, 0, :speech, fps: 25, looks: 3)
+  expect review_by(writer).stars == 2
+}
