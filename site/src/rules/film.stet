@@ -36,6 +36,12 @@ pub type Film { pub readonly title: Text, pub readonly scenes: List<Scene> }
   claim @scenes.size > 0 and @scenes[0].start == 0
   claim every scene in @scenes { scene.start < scene.end }
   claim every i in 1..@scenes.size { @scenes[i].start == @scenes[i - 1].end }
+  // A review names a scene by its kind and its place, so no two scenes share both.
+  claim every later in 0..@scenes.size {
+    every scene in @scenes[..later] {
+      scene.kind != @scenes[later].kind or scene.place != @scenes[later].place
+    }
+  }
 
 // Starts a film with its first scene.
 pub fn Film.new(title: Str, kind: Kind, place: Place, frames: Int) -> Film {
@@ -46,6 +52,7 @@ pub fn Film.new(title: Str, kind: Kind, place: Place, frames: Int) -> Film {
 
 pub fn Film.splice(edit self, kind: Kind, place: Place, frames: Int) {
   require frames > 0
+  proved require every scene in @scenes { scene.kind != kind or scene.place != place }
 
   start = @frame_count()
   @scenes.push(Scene { kind, place, start, end: start + frames })

@@ -64,7 +64,7 @@ fn has_repeat(kinds: [Kind]) -> Bool {
   false
 }
 
-// A review names a scene by its kind and its place, so no two scenes may share both.
+// No two scenes of a film may share both their kind and their place.
 fn fresh_places(film: Film, kind: Kind) -> List<Place> {
   Place.all.filter(place => not film.scenes.any(it => it.kind == kind and it.place == place))
 }

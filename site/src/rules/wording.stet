@@ -6,6 +6,14 @@ import ./tastes { Impression, Pace, Tastes }
 
 // The writer's seat chooses among ways of saying a thing, so that neighbors don't sound alike.
 pub fn write_out(review: Review, film: Film, seat: Int) -> Text {
+  // It names no scene but those that its remarks are about, and has a sentence for each remark.
+  claim before Scene.name(named) { review.remarks.any(it => film.scenes.get(it.scene) == named) }
+  claim before sentence(point, scene, _) {
+    review.remarks.any(it => it.point == point and film.scenes.get(it.scene) == scene)
+  }
+
+  claim sentence.calls.size == review.remarks.size
+
   if review.remarks.is_empty() { return "A film was shown, and I was there." }
 
   in_order = review.remarks.sorted_by(remark => remark.scene)

@@ -1,3 +1,4 @@
+import ./film { Place }
 import ./review { Remark, Stars, review_by, review_of, sit_through }
 import ./riders { Rider, play, play_spells }
 import ./spectator { Spectator }
@@ -148,3 +149,22 @@ expect summary(58, 12, 12)
 
 expect summary(30, 7, 12)
   == "7 of 12 stayed to the end, and the reviews add up to 30 stars out of 60."
+
+test "every sentence names its own scene once, and can't be read as naming another" {
+  scenes =
+    Kind.all.flat_map(kind => Place.all.map(place => Scene { kind, place, start: 0, end: 1 }))
+  names = scenes.map(scene => scene.name())
+  complaints = Impression.all.filter(it => it.is_complaint())
+  points = [Point.nap]
+    + Impression.all.filter(it => it.is_enjoyment()).map(it => Point.praise(it))
+    + complaints.map(it => Point.complaint(it))
+    + complaints.map(it => Point.walkout(it))
+  expect points.size == 12 and Set.of(names).size == 30
+
+  (point, seat) = (each(points), each(0..villagers.size))
+  for scene in scenes {
+    words = sentence(point, scene, seat).lower_ascii()
+    expect names.filter(name => words.contains(name)) == [scene.name()]
+    expect words.split_text(scene.name()).list().size == 2
+  }
+}
