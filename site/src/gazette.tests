@@ -1,5 +1,6 @@
 import test_tabs { BrowserTab, becomes_true, css, wait }
 import ./helpers { gauge, let_it_stall, open_cinema }
+import ./rules/villagers { villagers }
 
 with test_tabs
 
@@ -78,4 +79,39 @@ test "a good ride keeps everyone, and the total is the sum of the stars that are
     "Everyone stayed to the end, and the reviews add up to {stars} stars out of 60."
   )
   expect not tab.overflows_horizontally(css("html"))
+}
+
+test "each letter is beside its writer, and names no scene after the one in which they left" {
+  set_time_limit(5m)
+  tab = open_cinema()
+  scenes = tab.name_of(css("#strip")).strip_prefix("The film strip: ") else panic("no film")
+  running_order = scenes.split_text(", ").list()
+  tab.key_down("space")
+  wait(2s)
+  tab.key_up("space")
+  wait(2s)
+  tab.key_down("space")
+
+  // This has the last scene that each guest was seen sitting through.
+  var last_seen = List.filled(12, 0)
+  while tab.count(css("#gazette")) == 0 {
+    stage = tab.name_of(css("#stage"))
+    playing = running_order.find_where(name => stage.ends_with(name)) else panic("no scene")
+    for seat, status in tab.texts(css("li small")) {
+      if status != "Went home" { last_seen[seat] = playing }
+    }
+
+    wait(200ms)
+  }
+
+  // The three saintly villagers sit out the pie fight, and leave in the chase.
+  expect last_seen == [1, 1, 2, 1, 1, 1, 1, 2, 1, 1, 1, 2]
+  (writers, letters) = (tab.texts(css("article h3")), tab.texts(css("article p")))
+  expect letters.size == 12
+  for seat, letter in letters {
+    expect writers[seat].starts_with(villagers[seat].name)
+    expect letter.ends_with(villagers[seat].sign_off)
+    expect running_order.find_last_where(name => letter.lower_ascii().contains(name))
+      == last_seen[seat]
+  }
 }
