@@ -75,3 +75,15 @@ test "a better show raises the best at once, and a show that's given up sets non
   let_it_stall(tab)
   expect billing(tab) == "Film No. 1 · Best feature: 12 stars"
 }
+
+test "two tabs whose shows end together each keep their best" {
+  set_time_limit(120s)
+  (short, epic) = (open_cinema(), open_cinema("/?length=epic"))
+  short.set_frame_rate(16)
+  short.press("space")
+  let_it_stall(epic)
+  epic.click("Short")
+  short.click("Epic")
+  expect billing(epic) == "Film No. 1 · Best short: 12 stars"
+  expect billing(short) == "Film No. 1 · Best epic: 12 stars"
+}

@@ -15,3 +15,12 @@ test "a number always gives the same film, and the next number gives another" {
   expect compose(7, :feature) == compose(7, :feature)
   expect compose(7, :feature) != compose(8, :feature)
 }
+
+// The plot is shuffled until it has no repeat, and no proof says that that ends.
+test "every film that an address can name gets made" {
+  set_time_limit(120s)
+  length = each(Length.all)
+  for number in 1..=last_number {
+    expect compose(number, length).scenes.size == length.scene_count
+  }
+}
