@@ -144,6 +144,10 @@ spec fn weight_like(writer: Spectator, sights: [Sight], sight: Sight) -> Int {
 // The best of the scenes that none of the other remarks is about.
 fn high_point(writer: Spectator, others: [Remark]) -> Sight? {
   proved require every other in others { other.point is not :praise(_) }
+  claim if result is some(best) {
+    looks_at(writer, writer.seen, best.scene, writer.tastes.judge(best)) >= 5
+  }
+
   claim every sight in writer.seen {
     if could_praise(writer, sight, others) {
       result is some(best)

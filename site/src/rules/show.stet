@@ -29,8 +29,9 @@ pub type Show {
   // The wheel starts from rest, so the first run of six ticks can't get past the first frame.
   claim @ticks >= 0 and @lag_ms <= longest_lag_ms
   claim if @ticks <= 6 {
-    @bicycle.speed <= 125 * @ticks and @reel.distance() <= 750 * @ticks and not @reel.has_run_out
+    @bicycle.speed <= 125 * @ticks and @reel.distance() <= 750 * @ticks
   }
+  claim if @ticks <= 6 { @reel.frame == 0 and not @reel.has_run_out }
 
 pub fn Show.new(take film: Film, tastes: [Tastes]) -> Show {
   claim result.reel.frame == 0 and identical(result.reel.film, film) and not result.has_begun()
@@ -89,6 +90,10 @@ pub fn Show.run(edit self, elapsed_ms: Int, is_pedaling: Bool) {
   claim if @ticks != old @ticks { @ticks > old @ticks and @lag_ms >= 0 and not old @is_over() }
   claim Show.tick.calls.size == @ticks - old @ticks
 
+  // The bicycle moves once in each tick, as the player asks.
+  claim Bicycle.tick.calls.size == @ticks - old @ticks
+  claim before Bicycle.tick(_, is_asked) { is_asked == is_pedaling }
+
   claim @audience.size == old @audience.size
   claim every seat, spectator in old @audience {
     if spectator.has_left() { identical(@audience[seat], spectator) }
@@ -104,6 +109,9 @@ pub fn Show.run(edit self, elapsed_ms: Int, is_pedaling: Bool) {
   frame = @reel.frame
   @lag_ms = min(@lag_ms + elapsed_ms, longest_lag_ms)
   while @lag_ms >= ms_per_tick and @reel.frame == frame and not @is_over() {
+    // There's time for six ticks at most, which is too few to pass the first frame.
+    invariant @ticks * 10 + max(@lag_ms, 0) <= old @ticks * 10 + 60
+
     @lag_ms -= ms_per_tick
     @tick(is_pedaling)
   }

@@ -54,3 +54,23 @@ test "a dull scene puts the sleepy to sleep in 3 seconds, and anyone else in 9" 
   look(edit spectator, dull, 1)
   expect spectator.is_asleep()
 }
+
+test "each kind of sight costs or earns so much goodwill" {
+  (sight, change) = each(
+    (Sight { ..rushed, speed: 0 }, -12),
+    (dragging, -10),
+    (rushed, -10),
+    (Sight { ..perfect, brightness: 0 }, -8),
+    (Sight { ..rushed, is_card: true }, 0),
+    (Sight { ..perfect, kind: :kiss, speed: 10_000 }, 1),
+    (Sight { ..perfect, speed: 20_000 }, 2),
+    (Sight { ..perfect, kind: :chase, speed: 25_000 }, 3),
+    (perfect, 6),
+  )
+
+  // A fair temper has 280, and the first look takes 10 so that there's room to earn some back.
+  var spectator = Spectator(Tastes { ..critic, pace: :brisk, temper: :fair })
+  look(edit spectator, dragging, 1)
+  look(edit spectator, sight, 1)
+  expect spectator.goodwill == 270 + change
+}
