@@ -33,28 +33,49 @@ same one. The browser keeps your best total for each length, and whether the pia
 
 ## The rules, and how they're kept
 
+The proofs about the page's own calls rely on Stet's model of a page, which is experimental. No proof
+says that the page can't panic: its indexes and sums are checked at run time where they aren't proved.
+
 **Frames pass in order, with none skipped.**
-- Proved: each turn of the reel, and each call that runs the show, moves the film on by one frame or
-  by none. The film moves just as far as the wheel drives it, and can't run out before its last frame.
-- The page paints after each such call, so a slow browser slows the show and doesn't drop frames. That
-  loop is only tested.
+- Proved: each run of the show moves the film on by one frame or by none. The film moves just as far
+  as the wheel drives it, and runs out only when its last frame has had its full turn.
+- Proved: only the loop that paints the stage runs the show. After each run it paints the show as it
+  stands, and waits for the browser's next picture, before it runs the show again.
+- Proved: while the film runs, each picture has one frame painted on it, which is the one in the gate.
+  The first and last frames get a picture too, and the notices before and after don't replace them.
+- Proved: a run uses all the time that it's given, up to 60 ms, unless it reaches a new frame or the
+  show's end. So a slow browser slows the show.
+- The proof stops at the call that paints a card, or a given step of a scene's action. Only tested:
+  what that puts on the canvas, that nothing else covers it, that the page has just one such loop, and
+  that the loop gives the show the time that has passed. A test reads a title card and 30 frames of a
+  chase back from the screen. The other scenes' figures have only been looked at.
 
 **A spectator's decision to leave comes from their tastes, and the speed and brightness that they saw.**
+- Proved: five times in each second of the show, everyone who's seated and awake gets a sight: the
+  scene in the gate, whether it's on its title card, the wheel's speed and the lamp's brightness.
+  Nothing else in a run changes a spectator.
 - Proved: their goodwill is always what their tastes make of the sights that they've seen, and they
-  leave when it's gone. A sight is the scene, the wheel's speed and the lamp's brightness at that
-  moment, and only someone who's seated and awake gets it.
-- Proved: nobody leaves in their sleep, or over a sight that they had no complaint about. A complaint
-  of "too slow", "too fast" or "too dark" is true. Nobody complains of a scene that's at its best
-  speed with the lamp at 65% or more.
-- Only tested: that the audience looks at the screen as the show runs, how much each taste forgives,
-  and who dozes when.
+  leave just when it's gone. Nobody leaves in their sleep, or over a sight that they had no complaint
+  about.
+- Proved: they complain just when the film is under 2 frames a second, or is past its title card and
+  slower, faster or darker than their tastes forgive. A complaint of "too slow", "too fast" or "too
+  dark" is true. Nobody complains of a scene that's at its best speed with the lamp at 65% or more. A
+  brighter lamp never costs goodwill, and a scene's place in the film makes no difference.
+- Only tested: the numbers in the tables of tastes and impressions, who dozes when, that the page gives
+  each villager their own tastes, and that the screen is painted as bright as the lamp.
 
 **A review never mentions a scene that played after its writer left.**
 - Proved: someone who leaves keeps the scene that was then playing as their last, and never changes
   again. Every remark in their review is about that scene or an earlier one, and reports something
   that they did feel there, or a nap that they did take.
-- Only tested: putting remarks into words, giving every scene a name of its own, and printing each
-  review beside its writer.
+- Proved: a nap is recorded just when someone falls asleep, in the scene that's then on the screen, and
+  lasts for 30 looks, which is six seconds.
+- Proved: a written review has as many sentences made for it as it has remarks, each from a remark and
+  its own scene, and looks up the name of no other scene. No two scenes of a film have both the same
+  kind and the same place.
+- Only tested: the words themselves, and printing each review beside its writer. One test reads every
+  sentence that can be written, and finds just its own scene's name in it. Another watches who leaves
+  when on the page, and holds the printed letters to that.
 
 **A review never praises a scene that it also complains of, walks out of, or reports a nap in.**
 A nap and a complaint may be about the same scene. A slip or a nap that the review doesn't mention
@@ -64,17 +85,28 @@ doesn't cost a scene its praise.
   those that it doesn't otherwise mention. Each kind of enjoyment in a scene is weighed separately, by
   how strong it was and how long it lasted, and counts once it adds up to five looks, which is a
   second. There's no praise only if none of those scenes has one that counts.
-- Only tested: which nap and which fault are mentioned, that a tie for the praise goes to the earlier
-  scene, and the wording and printing, as above.
+- Proved: a review tells of its writer's first nap, if they took one. It tells of the sight that they
+  walked out over, or if they stayed, of the worst fault that counts, weighed in the same way.
+- Only tested: that a tie for the praise or the fault goes to the earlier scene, and the wording and
+  printing, as above.
 
-It's also proved that pushing the pedals always tires the rider, that resting never does, and that a
-wheel that isn't pushed slows down.
+**The stars.** It's proved that only those who walk out give one star, and that they all do, and that
+someone who found no fault gives five. The steps in between are only tested.
 
-The rest is only tested: the films, the stars of those who stay, the controls, the layout and the
-saved scores. Simulated riders check that one who plans their rests can keep the whole village, and
-that one who taps through an epic can't. Page tests read the screen's brightness, the strip's bands and
-trace, and two of the benches back from the canvases. The stick figures have only been looked at. The
-piano's notes are tested, but nobody has listened to it.
+**The bicycle.**
+- Proved: pushing the pedals always tires the rider, and resting never does. Legs don't recover in the
+  first third of a second of a rest. A cramp comes just when they run out, and stops the pedaling
+  until they're a quarter restored.
+- Proved: a wheel that's pushed speeds up, as far as its top speed, and one that isn't slows down. The
+  lamp moves toward the glow for the wheel's speed, which is none at rest and never less for a faster
+  wheel.
+- Only tested: how fast any of that happens, and how bright each speed is.
+
+The rest is only tested: the films' plots, the controls, the layout and the saved scores. One test
+makes all 29,997 films. Simulated riders check that one who plans their rests can keep the whole
+village, and that one who taps through an epic can't. Page tests read the strip's bands and trace, and
+two of the benches, back from the canvases. The piano's notes are tested, but nobody has listened to
+it.
 
 ## The code
 
