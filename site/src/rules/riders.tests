@@ -13,6 +13,8 @@ pub type Rider =
   | tapper
   // Pedals to the top of the range and coasts to the bottom, and looks ahead to the next scene.
   | planner
+  // Rides as the planner does, and then sprints through the last 60 frames.
+  | bolter
 
 // A rider decides about as often as a person can.
 const decision_ms = 150
@@ -51,6 +53,7 @@ fn Rider.wants_to_pedal(self, show: Show) -> Bool {
     :sprinter => true
     :tapper => show.bicycle.speed < (kind.slowest + kind.fastest) * fps / 2
     :planner => plans_to_pedal(show)
+    :bolter => plans_to_pedal(show) or show.reel.frame >= show.reel.film.frame_count() - 60
   }
 }
 

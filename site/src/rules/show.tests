@@ -17,6 +17,15 @@ test "never pedaling, or never stopping, empties the benches before the film end
   expect show.seated_count() == 0 and not show.reel.has_run_out
 }
 
+test "someone who sits through the last frame has stayed to the end, however cross they are" {
+  show = play(14, :short, :bolter)
+
+  // The film runs out just as a look is due, and one more rushed look would be too many.
+  expect show.reel.has_run_out and show.ticks % ticks_per_look == 0
+  expect show.audience.any(spectator => spectator.goodwill <= 10)
+  expect show.seated_count() == 12
+}
+
 test "a show that's over stays as it ended" {
   ended = play(1, :short, :sprinter)
   var show = copy ended
