@@ -32,6 +32,11 @@ pub type Show {
     @bicycle.speed <= 125 * @ticks and @reel.distance() <= 750 * @ticks
   }
   claim if @ticks <= 6 { @reel.frame == 0 and not @reel.has_run_out }
+  // Once the last frame has gone there's nothing to judge, so nobody leaves or changes their mind.
+  // A run is left out because it has several ticks, and an earlier one may still have had a frame.
+  claim every method except [run] {
+    if @reel.has_run_out { identical(@audience, old @audience) }
+  }
 
 pub fn Show.new(take film: Film, tastes: [Tastes]) -> Show {
   claim result.reel.frame == 0 and identical(result.reel.film, film) and not result.has_begun()
