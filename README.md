@@ -53,7 +53,7 @@ says that the page can't panic: its indexes and sums are checked at run time whe
 **A spectator's decision to leave comes from their tastes, and the speed and brightness that they saw.**
 - Proved: five times in each second of the show, everyone who's seated and awake gets a sight: the
   scene in the gate, whether it's on its title card, the wheel's speed and the lamp's brightness.
-  Nothing else in a run changes a spectator.
+  Nothing else in a run changes a spectator, and nobody gets a sight once the last frame has gone.
 - Proved: their goodwill is always what their tastes make of the sights that they've seen, and they
   leave just when it's gone. Nobody leaves in their sleep, or over a sight that they had no complaint
   about.

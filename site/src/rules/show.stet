@@ -104,8 +104,8 @@ pub fn Show.run(edit self, elapsed_ms: Int, is_pedaling: Bool) {
     if spectator.has_left() { identical(@audience[seat], spectator) }
   }
 
-  // The audience takes a look at every 20th tick, and nothing else changes them.
-  claim if @ticks / 20 == old @ticks / 20 {
+  // The audience takes a look at every 20th tick of the film, and nothing else changes them.
+  claim if @film_ticks() / 20 == old @film_ticks() / 20 {
     identical(@audience, old @audience)
   } else {
     last Show.sight returned sight and have_looked(old @audience, @audience, sight)
@@ -130,7 +130,7 @@ fn Show.tick(edit self, is_pedaling: Bool) {
   claim @reel.has_run_out or @reel.distance() == old @reel.distance() + @bicycle.speed
 
   claim @audience.size == old @audience.size
-  claim if @ticks % 20 == 0 {
+  claim if @ticks % 20 == 0 and not @reel.has_run_out {
     have_looked(old @audience, @audience, @sight())
   } else {
     identical(@audience, old @audience)
@@ -140,7 +140,7 @@ fn Show.tick(edit self, is_pedaling: Bool) {
   @reel.turn(@bicycle.speed)
 
   @ticks += 1
-  if @ticks % ticks_per_look != 0 { return }
+  if @ticks % ticks_per_look != 0 or @reel.has_run_out { return }
 
   show_to(edit @audience, @sight())
   walkouts = @audience.size - @seated_count()
@@ -151,6 +151,11 @@ fn show_to(edit audience: List<Spectator>, sight: Sight) {
   proved require every spectator in audience { spectator.last_scene <= sight.scene }
 
   for edit spectator in audience { spectator.watch(sight) }
+}
+
+// The ticks that have ended with a frame in the gate. The one in which the film runs out doesn't.
+spec fn Show.film_ticks(self) -> Int {
+  if @reel.has_run_out { @ticks - 1 } else { @ticks }
 }
 
 spec fn have_looked(before: [Spectator], after: [Spectator], on_screen: Sight) -> Bool {
