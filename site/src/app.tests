@@ -77,6 +77,16 @@ test "the Pause button calls an intermission, and Space ends it" {
   expect not tab.is_visible("Intermission")
 }
 
+test "Space ends an intermission that began while the Pause button had the focus" {
+  tab = open_cinema()
+  tab.press("space")
+  tab.press_in("Pause", "escape")
+  wait(100ms)
+  expect tab.is_visible("Intermission")
+  tab.key_down("space")
+  expect is_pedal_down(tab) and not tab.is_visible("Intermission")
+}
+
 test "Enter holds the pedal too, when the pedal has the focus" {
   tab = open_cinema()
   tab.key_down("enter")
