@@ -53,6 +53,19 @@ test "Space does nothing once the show is over, and starting over brings everyon
   expect tab.is_focused("Hold to pedal")
 }
 
+test "Space scrolls the paper, and Shift+Space scrolls it back" {
+  set_time_limit(120s)
+  tab = open_cinema()
+  let_it_stall(tab)
+  tab.resize(390, 700)
+  tab.click("Read the reviews")
+  top = tab.bounding_box(css("#gazette")).y
+  tab.press("space")
+  expect becomes_true(2s, () => tab.bounding_box(css("#gazette")).y < top - 300)
+  tab.press("shift+space")
+  expect becomes_true(2s, () => tab.bounding_box(css("#gazette")).y > top - 100)
+}
+
 // Rides by the gauge, as a person would, aiming at the middle of each scene's band.
 fn ride_to_the_end(tab: BrowserTab) {
   var is_down = false

@@ -30,6 +30,12 @@ test "a new film gets an address, which brings the same film back" {
   expect running_order(tab) == second and billing(tab) == second_billing
 }
 
+test "Space presses the New film button when that has the focus, and doesn't start the show" {
+  tab = open_cinema()
+  tab.press_in("New film", "space")
+  expect billing(tab) != "Film No. 1" and tab.is_visible("You are the projector")
+}
+
 test "an address that names no film gets the first one" {
   tab = open_cinema(each("/?film=0", "/?film=10000&length=endless", "/?film=pie"))
   expect billing(tab) == "Film No. 1" and running_order(tab).size == 6
