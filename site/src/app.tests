@@ -1,5 +1,5 @@
 import test_tabs { BrowserTab, css, wait }
-import ./helpers { gauge, open_cinema }
+import ./helpers { gauge, let_it_stall, open_cinema }
 
 with test_tabs
 
@@ -85,6 +85,52 @@ test "Space ends an intermission that began while the Pause button had the focus
   expect tab.is_visible("Intermission")
   tab.key_down("space")
   expect is_pedal_down(tab) and not tab.is_visible("Intermission")
+}
+
+test "after any kind of pause, Space pedals unless another button still has the focus" {
+  set_time_limit(120s)
+  button = each("Short", "New film", "Pause", "Sound", "Hold to pedal")
+  tab = open_cinema()
+  tab.press("space")
+  tab.focus(button)
+  if each(true, false) {
+    tab.press("escape")
+  } else {
+    tab.hide()
+    tab.show()
+  }
+
+  wait(100ms)
+  is_taken = button != "Hold to pedal" and tab.is_focused(button)
+  tab.key_down("space")
+  expect is_pedal_down(tab) == not is_taken
+}
+
+test "Space presses every button that Tab reaches, and doesn't pedal from any but the pedal" {
+  set_time_limit(120s)
+  tab = open_cinema()
+  match each(cinema.Phase.all) {
+    :waiting => {}
+    :running => tab.press("space")
+    :paused => {
+      tab.press("space")
+      tab.press("escape")
+    }
+    :over => let_it_stall(tab)
+  }
+
+  // This goes backward from the big button, which is the last.
+  tab.press_in(css(".big"), "shift+tab")
+  others = tab.count(css("button:enabled")) - 1
+  expect others >= 5
+  for _ in 0..others {
+    tab.key_down("space")
+    expect tab.count(css("button:focus:active")) == 1 and not is_pedal_down(tab)
+
+    // Moving on before Space is let go keeps the button from being clicked.
+    tab.press("shift+tab")
+    tab.key_up("space")
+  }
 }
 
 test "Enter holds the pedal too, when the pedal has the focus" {
