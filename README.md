@@ -14,7 +14,7 @@ It's written in Stet, whose pages are experimental. It has been tried only in Ch
 ## How to play
 
 - **Hold Space, or the big button, to pedal.** Let go, and the flywheel coasts. Escape pauses, and so
-  does leaving the window.
+  does leaving the window. If you tab to another button, Space presses that one.
 - **Keep the dot in the band.** The strip previews the film, with each scene's best speeds under its
   pictures. A chase wants 22 to 27 frames a second, and a sunset 5 to 10. A scene opens on a title
   card, where any speed of 2 or more will do.

@@ -31,11 +31,7 @@ view Page() {
 
 // Each of these hands the focus back to the pedal, so that Space goes on pedaling after a click.
 view Switches() {
-  <div
-    class="switches"
-    on.click={Window.focus("pedal")}
-    on.keydown.space={event.stop_propagation()}
-  >
+  <div class="switches" on.click={Window.focus("pedal")}>
     <button
       class="ghost icon"
       aria-label="Pause"
@@ -60,11 +56,16 @@ view Switches() {
 fn key_down(event: KeyEvent) {
   if event.ctrl or event.meta or event.alt { return }
   match event.key {
-    " " => {
+    " " if not is_space_taken() => {
       event.prevent_default()
       if not event.repeat { cinema.press(:key(event.key)) }
     }
     "Escape" => cinema.pause()
     else => return
   }
+}
+
+// Space presses any other button that has the focus, and scrolls the paper if that has it.
+fn is_space_taken() -> Bool {
+  Window.find("button:enabled:not(#pedal), #gazette", "id").any(((_, has_focus)) => has_focus)
 }

@@ -25,9 +25,7 @@ pub view Dashboard() {
       class="speed"
     />
     if cinema.phase == :over {
-      <button class="big" on.click={read_reviews()} on.keydown.space={event.stop_propagation()}>
-        "Read the reviews"
-      </button>
+      <button class="big" on.click={read_reviews()}>"Read the reviews"</button>
     } else {
       <Pedal/>
     }

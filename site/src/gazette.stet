@@ -7,14 +7,7 @@ import ./rules/villagers { villagers }
 import ./rules/wording
 
 pub view Gazette() {
-  // While the paper has the focus, Space scrolls it.
-  <section
-    id="gazette"
-    class="light"
-    tabindex="-1"
-    aria-label="The reviews"
-    on.keydown.space={event.stop_propagation()}
-  >
+  <section id="gazette" class="light" tabindex="-1" aria-label="The reviews">
     <header>
       <p class="masthead">"The Little Wobbling Gazette"</p>
       <h2>{cinema.headline}</h2>

@@ -27,9 +27,6 @@ pub view Poster() {
   </div>
 }
 
-// Space presses this button when it has the focus, and doesn't pedal.
 view Encore() {
-  <button on.click={cinema.rewind()} on.keydown.space={event.stop_propagation()}>
-    "Start over"
-  </button>
+  <button on.click={cinema.rewind()}>"Start over"</button>
 }

@@ -4,8 +4,7 @@ import ./cinema
 import ./rules/studio { Length }
 
 pub view Program() {
-  // Space presses whichever of these has the focus, and doesn't pedal.
-  <div class="program" on.keydown.space={event.stop_propagation()}>
+  <div class="program">
     <p class="billing">
       "Film No. {cinema.number}"
       if cinema.best_stars is some(stars) {
