@@ -163,7 +163,7 @@ test "a browser that paints 5 pictures a second slows the show, and doesn't race
 }
 
 test "the stage, the strip and the pedal are all in sight at once" {
-  (width, height) = each((1280, 800), (1366, 640), (390, 664), (844, 390))
+  (width, height) = each((1280, 800), (1366, 640), (390, 664), (844, 390), (667, 375), (375, 553))
   tab = open_cinema()
   tab.resize(width, height)
   for part in ["#stage", "#strip", "#pedal"] {
