@@ -162,16 +162,40 @@ test "a browser that paints 5 pictures a second slows the show, and doesn't race
   expect tab.name_of(css("#stage")).ends_with("the speech at the station")
 }
 
-test "the stage, the strip and the pedal are all in sight at once" {
-  (width, height) = each((1280, 800), (1366, 640), (390, 664), (844, 390), (667, 375), (375, 553))
-  tab = open_cinema()
+fn expect_to_fit(tab: BrowserTab, width: Int, height: Int) {
   tab.resize(width, height)
+  wait(100ms)
   for part in ["#stage", "#strip", "#pedal"] {
     box = tab.bounding_box(css(part))
     expect box.y >= 0 and box.y + box.height <= F64(height)
   }
 
   expect not tab.overflows_horizontally(css("html"))
+
+  // The styles and the painters each choose a layout. If they differed, a picture would be
+  // squashed.
+  for canvas in ["#stage", "#strip"] {
+    box = tab.bounding_box(css(canvas))
+    down = tab.attribute(css(canvas), "height")?.to_float() else panic("it hasn't been painted")
+    expect (down - box.height).abs() < 2
+  }
+}
+
+test "the stage, the strip and the pedal are all in sight at once" {
+  (width, height) = each((1280, 800), (1366, 640), (390, 664), (844, 390), (667, 375), (375, 553))
+  expect_to_fit(open_cinema(), width, height)
+}
+
+// These sizes are on both sides of each point where the layout changes.
+test "they fit a window that's 320 by 500 or more upright, or 560 by 300 or more sideways" {
+  set_time_limit(120s)
+  tab = open_cinema("/?film=9999&length=feature")
+  tab.store(:local, "pedal-cinema-bests", `{"stars":{"feature":60}}`)
+  for width in [320, 414, 500, 519, 560, 699, 700, 932, 1920] {
+    for height in [300, 360, 500, 519, 520, 700, 1080] {
+      if width >= 560 or height >= 500 { expect_to_fit(tab, width, height) }
+    }
+  }
 }
 
 test "clicking and typing at random breaks nothing" {
