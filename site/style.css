@@ -46,11 +46,11 @@ p { margin: 0 }
 h1 {
   margin: 0;
   color: var(--gold);
-  font-size: clamp(1.2rem, 2.2vw, 1.6rem);
+  font-size: clamp(1.2rem, min(2.2vw, 3.6dvh), 1.6rem);
   font-style: italic;
 }
 
-@media (width < 700px) {
+@media (width < 700px) and ((orientation: portrait) or (height >= 520px)) {
   main {
     max-width: max(300px, (100dvh - 175px) / 1.4);
     padding-inline: 8px;
@@ -61,7 +61,7 @@ h1 {
 }
 
 /* On a phone that's held sideways, the pedal goes beside the stage, under the right thumb. */
-@media (width >= 700px) and (height < 520px) {
+@media (orientation: landscape) and (height < 520px) {
   main {
     grid-template-columns: minmax(0, calc((100dvh - 72px) * 1.775)) minmax(150px, 1fr);
     max-width: none;

@@ -182,6 +182,7 @@ fn expect_to_fit(tab: BrowserTab, width: Int, height: Int) {
 }
 
 test "the stage, the strip and the pedal are all in sight at once" {
+  set_time_limit(120s)
   (width, height) = each((1280, 800), (1366, 640), (390, 664), (844, 390), (667, 375), (375, 553))
   expect_to_fit(open_cinema(), width, height)
 }

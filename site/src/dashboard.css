@@ -59,7 +59,7 @@
   box-shadow: none;
 }
 
-@media (width < 700px) {
+@media (width < 700px) and ((orientation: portrait) or (height >= 520px)) {
   .dashboard {
     grid-template-columns: repeat(4, 1fr);
     column-gap: 12px;
@@ -77,11 +77,11 @@
   }
 }
 
-@media (width >= 700px) and (height < 520px) {
+@media (orientation: landscape) and (height < 520px) {
   .dashboard { grid-template-columns: 1fr }
 
   .big {
     order: 1;
-    height: 96px;
+    height: clamp(48px, 100dvh - 250px, 96px);
   }
 }

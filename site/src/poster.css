@@ -29,7 +29,7 @@ h2 {
   line-height: 1.15;
 }
 
-@media (width < 700px) {
+@media (width < 700px) and ((orientation: portrait) or (height >= 520px)) {
   .poster:not(.is-empty) {
     align-content: center;
     justify-items: center;
@@ -41,4 +41,9 @@ h2 {
     font-size: clamp(0.75rem, 3.9cqw, 1.1rem);
     text-align: center;
   }
+}
+
+/* Beside the screen of a very small stage, the words would be tall enough to push the strip down. */
+@container (width < 480px) {
+  .poster { max-width: none }
 }

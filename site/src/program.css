@@ -10,7 +10,15 @@
   white-space: nowrap;
 }
 
-@media (width < 700px) {
+/* Where the header is tight, the billing takes two lines, or else the title would take three. */
+@media (width >= 700px) and (height >= 520px) and ((width < 750px) or (height < 550px)) {
+  .billing {
+    max-width: 10em;
+    white-space: normal;
+  }
+}
+
+@media (width < 700px) and ((orientation: portrait) or (height >= 520px)) {
   .program {
     justify-content: center;
     margin-top: 8px;

@@ -19,7 +19,13 @@ canvas {
   background: var(--panel);
 }
 
-@media (width < 700px) {
+@media (width < 700px) and ((orientation: portrait) or (height >= 520px)) {
   #strip { aspect-ratio: 480 / 176 }
   .theater canvas { aspect-ratio: 600 / 620 }
+
+  /* In a short window the stage gives way, since the title, the strip and the pedal need 292px. */
+  .theater {
+    justify-self: center;
+    width: clamp(200px, (100dvh - 292px) * 600 / 620, 100%);
+  }
 }

@@ -47,8 +47,10 @@ const narrow = Layout {
   has_names: false,
 }
 
-// style.css changes the rest of the page at this width too.
-pub fn is_narrow() -> Bool { Window.size().0 < 700 }
+// The style sheets use this same query. It leaves out a phone that's held sideways.
+pub fn is_narrow() -> Bool {
+  Window.matches_media("(width < 700px) and ((orientation: portrait) or (height >= 520px))")
+}
 
 pub fn current() -> Layout {
   if is_narrow() { narrow } else { wide }
