@@ -1,7 +1,7 @@
 // These read the canvases back. Most use short film No. 1, which has 919 frames: a speech, a pie
 // fight from frame 114, a chase from 274, a sunset from 494, a chase from 585 and a kiss from 805.
 import test_tabs { BrowserTab, TestColor, css, wait }
-import ./helpers { gauge, open_cinema }
+import ./helpers { gauge, let_it_stall, open_cinema }
 
 with test_tabs
 
@@ -72,6 +72,14 @@ test "the screen shows each frame in turn, and a slow browser slows the film" {
   tab.set_frame_rate(10)
   wait(1s)
   expect shows_chase_step(tab, 40) or shows_chase_step(tab, 41)
+}
+
+test "a screen reader is told which scene is left on the screen when the benches empty" {
+  set_time_limit(120s)
+  tab = open_cinema()
+  let_it_stall(tab)
+  expect tab.name_of(css("#stage"))
+    == "The village green, where the screen shows the speech at the station"
 }
 
 // A speed's height on the strip.
