@@ -82,6 +82,33 @@ test "a screen reader is told which scene is left on the screen when the benches
     == "The village green, where the screen shows the speech at the station"
 }
 
+// A notice is always lit, so while the lamp is out it's the only thing that can be this color.
+fn expect_label_to_match_screen(tab: BrowserTab) {
+  wait(200ms)
+  shows_notice = color_in(tab, "#stage", 708, 36) == solid(42, 33, 24)
+  expect tab.name_of(css("#stage")).ends_with("”") == shows_notice
+}
+
+test "in each phase, the stage's label gives the title just when a notice is on the screen" {
+  set_time_limit(120s)
+  tab = open_cinema()
+  expect_label_to_match_screen(tab)
+  for key in ["space", "escape"] {
+    tab.press(key)
+    expect_label_to_match_screen(tab)
+  }
+
+  let_it_stall(tab)
+  expect_label_to_match_screen(tab)
+  tab.click("Start over")
+  expect_label_to_match_screen(tab)
+
+  // This pauses the show before its first tick.
+  tab.key_down("space")
+  tab.press("escape")
+  expect_label_to_match_screen(tab)
+}
+
 // A speed's height on the strip.
 fn level(fps: F64) -> F64 { 170 - 98 * fps / 30 }
 
