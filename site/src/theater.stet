@@ -8,9 +8,10 @@ import ./paint/strip
 import ./paint/village
 import ./poster { Poster }
 
-live on_screen = match cinema.phase {
-  :waiting | :over => "“{cinema.show.reel.film.title}”"
-  :running | :paused => cinema.show.reel.scene().name()
+live on_screen = if cinema.show.has_begun() and not cinema.show.reel.has_run_out {
+  cinema.show.reel.scene().name()
+} else {
+  "“{cinema.show.reel.film.title}”"
 }
 
 live running_order = cinema.show.reel.film.scenes.map(scene => scene.name()).join(", ")
