@@ -133,6 +133,10 @@ test "Space presses every button that Tab reaches, and doesn't pedal from any bu
   }
 }
 
+test "the opening notice names the keys that pedal and pause" {
+  expect open_cinema().texts(css(".poster kbd")) == ["Space", "Esc"]
+}
+
 test "Enter holds the pedal too, when the pedal has the focus" {
   tab = open_cinema()
   tab.key_down("enter")
