@@ -137,6 +137,16 @@ test "the opening notice names the keys that pedal and pause" {
   expect open_cinema().texts(css(".poster kbd")) == ["Space", "Esc"]
 }
 
+test "a title, which takes a mouse to read, gives only its button's name and keys that are shown" {
+  tab = open_cinema()
+  (titled, keys) = (["Pause", "Sound"], tab.texts(css("kbd")))
+  expect tab.count(css("[title]")) == titled.size
+  for name in titled {
+    title = tab.attribute(name, "title") else panic("{name} has no title")
+    expect title == name or keys.any(key => title == "{name} ({key})")
+  }
+}
+
 test "Enter holds the pedal too, when the pedal has the focus" {
   tab = open_cinema()
   tab.key_down("enter")
