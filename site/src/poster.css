@@ -47,3 +47,7 @@ h2 {
 @container (width < 480px) {
   .poster { max-width: none }
 }
+
+@container (width < 240px) {
+  .poster:not(.is-empty) { padding: 0.5em }
+}

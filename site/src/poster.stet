@@ -6,7 +6,10 @@ pub view Poster() {
     match cinema.phase {
       :waiting => {
         <h2>"You are the projector"</h2>
-        <p>"Hold " <kbd>"Space"</kbd> " or the big button to pedal, and let go to coast."</p>
+        <p>
+          "Hold " <kbd>"Space"</kbd> " or the big button to pedal, and let go to coast. "
+          <kbd>"Esc"</kbd> " pauses."
+        </p>
         <p>
           "Keep the dot inside each scene’s band on the strip. "
           "Legs recover only on a long coast, so rest wherever the audience will let you."
