@@ -37,6 +37,16 @@ pub type Show {
   claim every method except [run] {
     if @reel.has_run_out { identical(@audience, old @audience) }
   }
+  // No method, including one that's added later, moves the film by more than a frame. Nor does it
+  // touch the film or the audience without a turn of the reel, which app.stet allows only in a run.
+  claim every pub method {
+    @reel.frame == old @reel.frame or @reel.frame == old @reel.frame + 1
+  }
+  claim every pub method {
+    if Reel.turn never called {
+      identical(@reel, old @reel) and identical(@audience, old @audience)
+    }
+  }
 
 pub fn Show.new(take film: Film, tastes: [Tastes]) -> Show {
   claim result.reel.frame == 0 and identical(result.reel.film, film) and not result.has_begun()
