@@ -33,6 +33,8 @@ pub type Spectator {
   claim every scene in @naps { @seen.any(sight => sight.scene == scene) }
   claim if @nap_left > 0 { @seen.last() is some(sight) and @naps.last() == sight.scene }
   claim 0 <= @nap_left <= nap_length
+  // Nobody nods off as they walk out, so a review can't tell of a nap that never began.
+  claim @goodwill > 0 or @nap_left == 0
   // Someone who has left stays as they were, whatever method is added later.
   claim every method {
     if old @goodwill <= 0 { identical(self, old self) }
