@@ -132,6 +132,20 @@ test "the strip puts each scene's band at its place in the film, and at its best
   }
 }
 
+test "the strip's pictures show the action of their own scenes" {
+  tab = open_cinema()
+  tab.resize(1280, 800)
+  wait(100ms)
+
+  // These are the mayor's speech bubble, the setting sun, and the sweetheart's skirt in the kiss.
+  expect color_in(tab, "#strip", 95, 14) == solid(42, 33, 24)
+  expect color_in(tab, "#strip", 673, 19) == solid(217, 138, 69)
+  expect color_in(tab, "#strip", 1167, 43) == solid(42, 33, 24)
+
+  // Each of those pictures has a pale sky, so none of them is a title card.
+  for x in [68.0, 648.0, 1141.0] { expect color_in(tab, "#strip", x, 11).r > 200 }
+}
+
 test "the dot is at the wheel's speed, green inside the band and red outside it" {
   tab = open_cinema()
   tab.key_down("space")

@@ -64,6 +64,10 @@ fn paint_card(pen: Pen, heading: Str, line: Str) {
 }
 
 fn paint_action(pen: Pen, scene: Scene, frame: Int) {
+  // Every kind of scene is painted in its own place, as that is in this very frame.
+  claim paint_set.calls.size == 1
+  claim before paint_set(_, place, shown, _) { place == scene.place and shown == frame }
+
   shot = Shot { scene, frame, progress: F64(frame) / F64(scene.length() - card_frames) }
   pen.rect(paper, 0, 0, frame_width, frame_height)
   match scene.kind {
