@@ -142,6 +142,8 @@ expect describe(Tastes { favorite: :kiss, bugbear: :chase, pace: :leisurely, eye
 
 expect headline(12, 0) == "Film plays to empty benches"
 expect headline(54, 12) == "Cyclist carried home in triumph"
+expect [53, 42].all(stars => headline(stars, 12) == "A fine night at the pictures")
+expect [41, 33].all(stars => headline(stars, 12) == "Village divided over film")
 expect headline(32, 7) == "Questions asked about cyclist"
 
 expect summary(58, 12, 12)
@@ -166,5 +168,20 @@ test "every sentence names its own scene once, and can't be read as naming anoth
     words = sentence(point, scene, seat).lower_ascii()
     expect names.filter(name => words.contains(name)) == [scene.name()]
     expect words.split_text(scene.name()).list().size == 2
+  }
+}
+
+test "a complaint or a walkout says what was wrong, and not some other fault" {
+  (fault, telltales) = each(
+    (Impression.too_fast, ["so fast", "hurry", "blinked"]),
+    (Impression.too_slow, ["so slow", "dragged", "cheese"]),
+    (Impression.too_dark, ["as dark as", "too dim", "hardly see"]),
+    (Impression.stalled, ["stopped dead", "halt", "to move"]),
+  )
+  scene = Scene { kind: each(Kind.all), place: :pier, start: 0, end: 1 }
+  for seat in 0..villagers.size {
+    for point in [Point.complaint(fault), Point.walkout(fault)] {
+      expect telltales.count(words => sentence(point, scene, seat).contains(words)) == 1
+    }
   }
 }
