@@ -11,6 +11,21 @@ It's written in Stet, whose pages are experimental. It has been tried only in Ch
     stet prove
     stet release        # writes the site to site/dist
 
+## Open questions
+
+The spec doesn't settle these, so they're the owner's to decide.
+
+- **Should a slow browser count against the rider?** If it can't paint every frame in time, the whole
+  show slows, and the audience judges the wheel's speed by the show's own clock. The alternative is to
+  judge the frames that reach the screen in a real second, which could make a chase impossible.
+- **Must every epic let the rider keep everyone?** The tests' planning rider keeps all twelve in every
+  short and feature, but loses someone in about a tenth of the epics. For some 65 of those, such as
+  No. 28, no ride that keeps them all is known. The studio could leave such plots out.
+- **Should a walkout blame the last straw?** It does, even if that was one look at a scene that had just
+  begun. The alternative is to blame the fault that cost most.
+- **Should the dot warn of more than the band?** It stays white on a title card that has stalled, and
+  green in a sunset that's too dim for weak eyes, while patience is being lost. It could turn red.
+
 ## How to play
 
 - **Hold Space, or the big button, to pedal.** Let go, and the flywheel coasts. Escape pauses, and so
@@ -31,6 +46,9 @@ It's written in Stet, whose pages are experimental. It has been tried only in Ch
 There are 9,999 films at each of three lengths. The address names the film, so a friend can ride the
 same one. The browser keeps your best total for each length, and whether the piano is muted.
 
+The stage, the strip and the pedal all fit in a window that's at least 320 by 500 upright, or 560 by
+300 sideways. A smaller one may have to be scrolled.
+
 ## The rules, and how they're kept
 
 The proofs about the page's own calls rely on Stet's model of a page, which is experimental. No proof
@@ -41,22 +59,25 @@ says that the page can't panic: its indexes and sums are checked at run time whe
   as the wheel drives it, and runs out only when its last frame has had its full turn.
 - Proved: only the loop that paints the stage runs the show. After each run it paints the show as it
   stands, and waits for the browser's next picture, before it runs the show again.
+- Proved: no other method of the show that the page can call moves the film or changes the audience.
+  That doesn't cover a plain function in show.stet, or replacing the whole show, as Start over does.
 - Proved: while the film runs, each picture has one frame painted on it, which is the one in the gate.
   The first and last frames get a picture too, and the notices before and after don't replace them.
 - Proved: a run uses all the time that it's given, up to 60 ms, unless it reaches a new frame or the
   show's end. So a slow browser slows the show.
-- The proof stops at the call that paints a card, or a given step of a scene's action. Only tested:
-  what that puts on the canvas, that nothing else covers it, that the page has just one such loop, and
-  that the loop gives the show the time that has passed. A test reads a title card and 30 frames of a
-  chase back from the screen. The other scenes' figures have only been looked at.
+- The proof stops at the call that paints a card, or the scene's own set at a given step of its action.
+  Only tested: what that puts on the canvas, that nothing else covers it, that the page has just one
+  such loop, and that the loop gives the show the time that has passed. Tests read a title card and 30
+  frames of a chase back from the screen, and a speech, a sunset and a kiss from the strip. How the
+  figures move has only been looked at.
 
 **A spectator's decision to leave comes from their tastes, and the speed and brightness that they saw.**
 - Proved: five times in each second of the show, everyone who's seated and awake gets a sight: the
   scene in the gate, whether it's on its title card, the wheel's speed and the lamp's brightness.
   Nothing else in a run changes a spectator, and nobody gets a sight once the last frame has gone.
 - Proved: their goodwill is always what their tastes make of the sights that they've seen, and they
-  leave just when it's gone. Nobody leaves in their sleep, or over a sight that they had no complaint
-  about.
+  leave just when it's gone. Nobody leaves in their sleep, or as they nod off, or over a sight that
+  they had no complaint about.
 - Proved: they complain just when the film is under 2 frames a second, or is past its title card and
   slower, faster or darker than their tastes forgive. A complaint of "too slow", "too fast" or "too
   dark" is true. Nobody complains of a scene that's at its best speed with the lamp at 65% or more. A
@@ -69,7 +90,7 @@ says that the page can't panic: its indexes and sums are checked at run time whe
   again. Every remark in their review is about that scene or an earlier one, and reports something
   that they did feel there, or a nap that they did take.
 - Proved: a nap is recorded just when someone falls asleep, in the scene that's then on the screen, and
-  lasts for 30 looks, which is six seconds.
+  lasts for 30 looks, which is six seconds, unless the show ends first.
 - Proved: a written review has as many sentences made for it as it has remarks, each from a remark and
   its own scene, and looks up the name of no other scene. No two scenes of a film have both the same
   kind and the same place.
@@ -103,10 +124,10 @@ someone who found no fault gives five. The steps in between are only tested.
 - Only tested: how fast any of that happens, and how bright each speed is.
 
 The rest is only tested: the films' plots, the controls, the layout and the saved scores. One test
-makes all 29,997 films. Simulated riders check that one who plans their rests can keep the whole
-village, and that one who taps through an epic can't. Page tests read the strip's bands and trace, and
-two of the benches, back from the canvases. The piano's notes are tested, but nobody has listened to
-it.
+makes all 29,997 films. On films 1 to 3, simulated riders check that one who plans their rests can keep
+the whole village, and that one who taps through an epic can't. Page tests read the strip's bands and
+trace, and two of the benches, back from the canvases. The piano's notes are tested, but nobody has
+listened to it.
 
 ## The code
 
@@ -119,4 +140,5 @@ The page uses Stet's look and icons. It leaves out these parts:
 - widgets/dialog would take the focus while the player is still tapping Space, so the pause notice and
   the reviews are in the page.
 - extra/data_table is for rows to sort and filter. The guests and the reviews are cards in seat order.
-- widgets/tooltips would open over the stage in mid-ride, so the two icon buttons have plain titles.
+- widgets/tooltips would open over the stage in mid-ride, so the two icon buttons have plain titles,
+  which tell nothing that a keyboard can't find out.
