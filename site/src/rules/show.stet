@@ -126,6 +126,7 @@ pub fn Show.run(edit self, elapsed_ms: Int, is_pedaling: Bool) {
   while @lag_ms >= ms_per_tick and @reel.frame == frame and not @is_over() {
     // There's time for six ticks at most, which is too few to pass the first frame.
     invariant @ticks * 10 + max(@lag_ms, 0) <= old @ticks * 10 + 60
+    invariant @reel.frame == frame or (old @ticks > 0 and not @reel.has_run_out)
 
     @lag_ms -= ms_per_tick
     @tick(is_pedaling)
