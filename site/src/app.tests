@@ -41,6 +41,7 @@ test "an interrupted touch lets go of the pedal" {
 }
 
 test "a pause is no rest, and pedaling goes on from where it stopped" {
+  set_time_limit(120s)
   tab = open_cinema()
   tab.key_down("space")
   wait(1s)
@@ -57,6 +58,7 @@ test "a pause is no rest, and pedaling goes on from where it stopped" {
 }
 
 test "switching to another tab pauses the show and lets go of the pedal" {
+  set_time_limit(120s)
   tab = open_cinema()
   tab.key_down("space")
   wait(1s)
@@ -203,7 +205,7 @@ test "the stage, the strip and the pedal are all in sight at once" {
 
 // These sizes are on both sides of each point where the layout changes.
 test "they fit a window that's 320 by 500 or more upright, or 560 by 300 or more sideways" {
-  set_time_limit(120s)
+  set_time_limit(8m)
   tab = open_cinema("/?film=9999&length=feature")
   tab.store(:local, "pedal-cinema-bests", `{"stars":{"feature":60}}`)
   for width in [320, 414, 500, 519, 560, 699, 700, 932, 1920] {

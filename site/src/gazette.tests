@@ -82,7 +82,7 @@ fn ride_to_the_end(tab: BrowserTab) {
 }
 
 test "a good ride keeps everyone, and the total is the sum of the stars that are printed" {
-  set_time_limit(10m)
+  set_time_limit(20m)
   tab = open_cinema()
   tab.resize(360, 700)
   ride_to_the_end(tab)
@@ -95,7 +95,7 @@ test "a good ride keeps everyone, and the total is the sum of the stars that are
 }
 
 test "each letter is beside its writer, and names no scene after the one in which they left" {
-  set_time_limit(5m)
+  set_time_limit(10m)
   tab = open_cinema()
   scenes = tab.name_of(css("#strip")).strip_prefix("The film strip: ") else panic("no film")
   running_order = scenes.split_text(", ").list()

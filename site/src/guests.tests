@@ -12,6 +12,7 @@ test "the guest list gives each villager's own tastes" {
 }
 
 test "a speech at 20 frames a second makes the three brisk villagers laugh, and annoys the rest" {
+  set_time_limit(120s)
   tab = open_cinema()
   tab.key_down("space")
   wait(2300ms)

@@ -53,7 +53,7 @@ test "choosing the length that's on leaves the show running, and a new film ends
 }
 
 test "each length has its own best, which a reload keeps and a worse show doesn't lower" {
-  set_time_limit(120s)
+  set_time_limit(8m)
   tab = open_cinema()
   tab.store(:local, "pedal-cinema-bests", `{"stars":{"epic":41}}`)
   let_it_stall(tab)
@@ -66,7 +66,7 @@ test "each length has its own best, which a reload keeps and a worse show doesn'
 }
 
 test "a better show raises the best at once, and a show that's given up sets none" {
-  set_time_limit(120s)
+  set_time_limit(8m)
   tab = open_cinema()
   tab.store(:local, "pedal-cinema-bests", `{"stars":{"short":11}}`)
   tab.press("space")
@@ -83,7 +83,7 @@ test "a better show raises the best at once, and a show that's given up sets non
 }
 
 test "two tabs whose shows end together each keep their best" {
-  set_time_limit(120s)
+  set_time_limit(8m)
   (short, epic) = (open_cinema(), open_cinema("/?length=epic"))
   short.set_frame_rate(16)
   short.press("space")

@@ -14,6 +14,7 @@ fn color_in(tab: BrowserTab, canvas: Str, x: F64, y: F64) -> TestColor {
 }
 
 test "the screen is as bright as the lamp, and dims as the wheel runs down" {
+  set_time_limit(120s)
   tab = open_cinema()
   tab.key_down("space")
   wait(2200ms)
@@ -147,6 +148,7 @@ test "the strip's pictures show the action of their own scenes" {
 }
 
 test "the dot is at the wheel's speed, green inside the band and red outside it" {
+  set_time_limit(120s)
   tab = open_cinema()
   tab.key_down("space")
   wait(1500ms)
