@@ -33,6 +33,8 @@ test "the written reviews of whole shows name the scene of a walkout, and none a
 // These are seats.
 const gruff = 0
 const vicar = 2
+const mimi = 9
+const lin = 10
 const rosa = 11
 
 // What someone writes about short film No. 1. Its speech is scene 0, its pie fight 1 and its
@@ -106,6 +108,61 @@ test "everyone but Rosa finds a sprint too fast, and most praise a speech that w
     review_of(1, [tickled, left_pie_fight]),
     review_of(1, [delighted, left_pie_fight]),
   ]
+}
+
+// What a fault in a scene cost someone in all.
+fn cost(writer: Spectator, scene: Int, fault: Impression) -> Int {
+  looks = writer.seen.count(sight => sight.scene == scene and writer.tastes.judge(sight) == fault)
+  -fault.goodwill * looks
+}
+
+const gruff_on_a_hurried_speech =
+  "The speech at the station was so fast that it might have been an auction. "
+    + "I went home during the pie fight in the high street."
+
+test "a leaver blames the hurried speech that cost most, and not the slow look that came last" {
+  writer = play_spells(1, :short, [4s]).audience[gruff]
+  expect cost(writer, 0, :too_fast) == 180 and cost(writer, 1, :too_slow) == 20
+  expect letter(writer, gruff) == (1, gruff_on_a_hurried_speech)
+}
+
+test "a leaver blames the scene that they left if it cost most, and the earlier one in a tie" {
+  audience = play_spells(1, :short, []).audience
+  expect cost(audience[vicar], 0, :too_fast) == 160 and cost(audience[vicar], 1, :too_fast) == 220
+  expect letter(audience[vicar], vicar)
+    == (1, "I blinked, and missed half of the pie fight in the high street. I left.")
+
+  expect cost(audience[mimi], 0, :too_fast) == 140 and cost(audience[mimi], 1, :too_fast) == 140
+  expect letter(audience[mimi], mimi)
+    == (
+      1,
+      "The speech at the station was so fast that it might have been an auction. "
+        + "I fetched my coat during the pie fight in the high street.",
+    )
+}
+
+test "a leaver blames the worse of two faults in the scene that they left, and names it once" {
+  writer = play_spells(1, :short, [2s]).audience[lin]
+  expect cost(writer, 0, :too_slow) == 260 and cost(writer, 0, :stalled) == 24
+  expect letter(writer, lin)
+    == (1, "The speech at the station was so slow that I aged between the words. I left.")
+}
+
+test "a leaver doesn't praise the speech that cost them most" {
+  writer = play_spells(1, :short, [1s, 1s, 2s]).audience[gruff]
+  expect cost(writer, 0, :too_fast) == 150
+  expect letter(writer, gruff) == (1, gruff_on_a_hurried_speech)
+}
+
+test "a leaver who saw no fault for a whole second blames their last look" {
+  var writer = Spectator(villagers[gruff].tastes)
+  for at, scene in compose(1, :short).scenes[..5] {
+    expect not writer.has_left()
+    sit_through(edit writer, at, scene.kind, fps: 30, looks: 4)
+  }
+
+  expect letter(writer, gruff)
+    == (1, "The chase at the station was so fast that I saw nothing but legs. I went home.")
 }
 
 fn gruff_after_a_slip(looks: Int) -> Spectator {
