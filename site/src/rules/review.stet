@@ -4,7 +4,14 @@ import ./tastes { Impression, Sight }
 
 pub type Stars = Int where 1 <= it <= 5
 
-pub type Point = praise(Impression) | complaint(Impression) | nap | walkout(Impression)
+pub type Point =
+  | praise(Impression)
+  | complaint(Impression)
+  | nap
+  // They left in this scene, and blame a fault in it.
+  | walkout(Impression)
+  // They left in this scene, but their complaint is of an earlier one.
+  | departure
 
 pub data Remark { scene: Int, point: Point }
 
@@ -27,20 +34,34 @@ pub fn review_by(writer: Spectator) -> Review {
   claim every remark in result.remarks { is_truthful(remark, writer) }
 
   // Anyone who walked out says where, and only they give a single star.
-  claim writer.has_left() == result.remarks.any(remark => remark.point is :walkout(_))
+  claim writer.has_left() == result.remarks.any(remark => remark.point is :walkout(_) | :departure)
+  claim result.remarks.count(remark => remark.point is :walkout(_) | :departure) <= 1
   claim writer.has_left() == (result.stars == 1)
   claim if writer.seen.all(sight => not writer.tastes.judge(sight).is_complaint()) {
     result.stars == 5
   }
 
-  // It tells of the first nap, and of a walkout or else the worst fault that lasted a second.
+  // It tells of the first nap, and of the worst fault that lasted a second. A leaver always gives a
+  // reason.
   claim writer.naps.is_empty() or result.remarks.any(remark => remark.point is :nap)
   claim result.remarks.count(remark => remark.point is :nap) <= 1
   claim result.remarks.count(remark => remark.point is :complaint(_) | :walkout(_)) <= 1
   claim every remark in result.remarks { is_worth_telling(remark, writer) }
   claim every sight in writer.seen {
-    if not writer.has_left() and is_lasting_fault(writer, sight) {
-      result.remarks.any(remark => remark.point is :complaint(_))
+    if writer.has_left() or is_lasting_fault(writer, sight) {
+      result.remarks.any(remark => remark.point is :complaint(_) | :walkout(_))
+    }
+  }
+
+  // The rider is never sent to mend one fault, when another that lasted a second cost more.
+  claim every remark in result.remarks {
+    if remark.point is :complaint(blamed) | :walkout(blamed) {
+      every rival in writer.seen {
+        if is_lasting_fault(writer, rival) {
+          cost_of(writer, rival.scene, writer.tastes.judge(rival))
+            <= cost_of(writer, remark.scene, blamed)
+        }
+      }
     }
   }
 
@@ -82,6 +103,7 @@ spec fn is_truthful(remark: Remark, writer: Spectator) -> Bool {
     :praise(impression) => impression.is_enjoyment() and felt(writer, remark.scene, impression)
     :complaint(impression) | :walkout(impression) =>
       impression.is_complaint() and felt(writer, remark.scene, impression)
+    :departure => writer.has_left() and remark.scene == writer.last_scene
   }
 }
 
@@ -92,12 +114,23 @@ spec fn felt(writer: Spectator, scene: Int, impression: Impression) -> Bool {
 spec fn is_worth_telling(remark: Remark, writer: Spectator) -> Bool {
   match remark.point {
     :nap => writer.naps.first() == remark.scene
-    :walkout(impression) => writer.seen.last() is some(last_straw)
-      and remark.scene == writer.last_scene
-      and impression == writer.tastes.judge(last_straw)
+    :walkout(impression) => remark.scene == writer.last_scene
+      and (is_worst_fault(writer, remark.scene, impression) or is_last_resort(writer, impression))
     :complaint(impression) => is_worst_fault(writer, remark.scene, impression)
-    :praise(_) => true
+      and (not writer.has_left() or remark.scene < writer.last_scene)
+    :praise(_) | :departure => true
   }
+}
+
+// The last look takes the blame only if no fault lasted a second.
+spec fn is_last_resort(writer: Spectator, impression: Impression) -> Bool {
+  writer.seen.last() is some(last_straw)
+    and impression == writer.tastes.judge(last_straw)
+    and writer.seen.all(sight => not is_lasting_fault(writer, sight))
+}
+
+spec fn cost_of(writer: Spectator, scene: Int, fault: Impression) -> Int {
+  looks_at(writer, writer.seen, scene, fault) * -fault.goodwill
 }
 
 spec fn is_lasting_fault(writer: Spectator, sight: Sight) -> Bool {

@@ -35,11 +35,13 @@ fn sentence(point: Point, scene: Scene, seat: Int) -> Text {
       "I had a lovely dream during {name}.",
       "I nodded off in {name}.",
     ])
-    :walkout(impression) => {
-      exit = one_of(seat, ["I went home.", "I fetched my coat.", "I left.", "I walked out."])
-      "{one_of(seat, faults(impression, scene.kind, name))} {exit}"
-    }
+    :walkout(impression) => "{one_of(seat, faults(impression, scene.kind, name))} {exit(seat)}."
+    :departure => "{exit(seat)} during {name}."
   }
+}
+
+fn exit(seat: Int) -> Text {
+  one_of(seat, ["I went home", "I fetched my coat", "I left", "I walked out"])
 }
 
 fn praises(kind: Kind, name: Str) -> List<Text> {

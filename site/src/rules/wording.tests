@@ -214,11 +214,11 @@ test "every sentence names its own scene once, and can't be read as naming anoth
     Kind.all.flat_map(kind => Place.all.map(place => Scene { kind, place, start: 0, end: 1 }))
   names = scenes.map(scene => scene.name())
   complaints = Impression.all.filter(it => it.is_complaint())
-  points = [Point.nap]
+  points = [Point.nap, Point.departure]
     + Impression.all.filter(it => it.is_enjoyment()).map(it => Point.praise(it))
     + complaints.map(it => Point.complaint(it))
     + complaints.map(it => Point.walkout(it))
-  expect points.size == 12 and Set.of(names).size == 30
+  expect points.size == 13 and Set.of(names).size == 30
 
   (point, seat) = (each(points), each(0..villagers.size))
   for scene in scenes {
@@ -240,5 +240,7 @@ test "a complaint or a walkout says what was wrong, and not some other fault" {
     for point in [Point.complaint(fault), Point.walkout(fault)] {
       expect telltales.count(words => sentence(point, scene, seat).contains(words)) == 1
     }
+
+    expect not telltales.any(words => sentence(:departure, scene, seat).contains(words))
   }
 }
