@@ -21,8 +21,6 @@ The spec doesn't settle these, so they're the owner's to decide.
 - **Must every epic let the rider keep everyone?** The tests' planning rider keeps all twelve in every
   short and feature, but loses someone in about a tenth of the epics. For some 65 of those, such as
   No. 28, no ride that keeps them all is known. The studio could leave such plots out.
-- **Should a walkout blame the last straw?** It does, even if that was one look at a scene that had just
-  begun. The alternative is to blame the fault that cost most.
 - **Should the dot warn of more than the band?** It stays white on a title card that has stalled, and
   green in a sunset that's too dim for weak eyes, while patience is being lost. It could turn red.
 
@@ -39,8 +37,8 @@ The spec doesn't settle these, so they're the owner's to decide.
   who needs a bright lamp, which takes a fast wheel. The bar under each bench is the patience that's
   left. Someone who's dozing sees nothing, and so holds nothing against you.
 - **Read the reviews.** Anyone who walks out gives one star. The rest give two to five, by how much
-  of what they saw they could find no fault with. A review tells of its writer's first nap, and of
-  where they walked out or else of the worst fault that they saw for a second or more. It praises the
+  of what they saw they could find no fault with. A review tells of its writer's first nap, of the
+  worst fault that they saw for a second or more, and of where they left if they did. It praises the
   scene that pleased them most, among those that it doesn't otherwise mention.
 
 There are 9,999 films at each of three lengths. The address names the film, so a friend can ride the
@@ -88,7 +86,7 @@ says that the page can't panic: its indexes and sums are checked at run time whe
 **A review never mentions a scene that played after its writer left.**
 - Proved: someone who leaves keeps the scene that was then playing as their last, and never changes
   again. Every remark in their review is about that scene or an earlier one, and reports something
-  that they did feel there, or a nap that they did take.
+  that they did feel there, a nap that they did take, or that they left there.
 - Proved: a nap is recorded just when someone falls asleep, in the scene that's then on the screen, and
   lasts for 30 looks, which is six seconds, unless the show ends first.
 - Proved: a written review has as many sentences made for it as it has remarks, each from a remark and
@@ -98,6 +96,15 @@ says that the page can't panic: its indexes and sums are checked at run time whe
   sentence that can be written, and finds just its own scene's name in it. Another watches who leaves
   when on the page, and holds the printed letters to that.
 
+**A leaver's review says where they left, and tells of the worst fault that they saw for a second or
+more.** Faults are weighed over the whole show, by scene and kind of fault, just as a stayer's are. A
+tie goes to the one seen first. If no fault lasted five looks, a leaver blames their last look.
+- Proved: a leaver's review has one remark that says where they left, and blames just one fault. No
+  fault that lasted five looks cost them more, and it's a briefer one only if none lasted that long.
+- Proved: a fault in the scene where they left is told as part of the walkout. One in an earlier scene
+  is a complaint, and the remark about leaving then has no fault.
+- Only tested: the tie, that the sentences come in the film's order, and the wording and printing.
+
 **A review never praises a scene that it also complains of, walks out of, or reports a nap in.**
 A nap and a complaint may be about the same scene. A slip or a nap that the review doesn't mention
 doesn't cost a scene its praise.
@@ -106,9 +113,9 @@ doesn't cost a scene its praise.
   those that it doesn't otherwise mention. Each kind of enjoyment in a scene is weighed separately, by
   how strong it was and how long it lasted, and counts once it adds up to five looks, which is a
   second. There's no praise only if none of those scenes has one that counts.
-- Proved: a review tells of its writer's first nap, if they took one. It tells of the sight that they
-  walked out over, or if they stayed, of the worst fault that counts, weighed in the same way.
-- Only tested: that a tie for the praise or the fault goes to the earlier scene, and the wording and
+- Proved: a review tells of its writer's first nap, if they took one. It tells of the worst fault
+  that counts, if there is one, weighed in the same way.
+- Only tested: that a tie for the praise or the fault goes to the one seen first, and the wording and
   printing, as above.
 
 **The stars.** It's proved that only those who walk out give one star, and that they all do, and that

@@ -83,8 +83,14 @@ pub fn review_by(writer: Spectator) -> Review {
   var remarks = List<Remark>()
   if writer.naps.first() is some(scene) { remarks.push(Remark { scene, point: :nap }) }
   if writer.has_left() {
-    sight = writer.seen[writer.seen.size - 1]
-    remarks.push(Remark { scene: sight.scene, point: :walkout(writer.tastes.judge(sight)) })
+    sight = low_point(writer) else writer.seen[writer.seen.size - 1]
+    fault = writer.tastes.judge(sight)
+    if sight.scene == writer.last_scene {
+      remarks.push(Remark { scene: sight.scene, point: :walkout(fault) })
+    } else {
+      remarks.push(Remark { scene: sight.scene, point: :complaint(fault) })
+      remarks.push(Remark { scene: writer.last_scene, point: :departure })
+    }
   } else if low_point(writer) is some(sight) {
     remarks.push(Remark { scene: sight.scene, point: :complaint(writer.tastes.judge(sight)) })
   }
@@ -220,6 +226,7 @@ fn low_point(writer: Spectator) -> Sight? {
 }
 
 // Picks a sight from whichever scene and impression moved the writer's goodwill the most in all.
+// A tie goes to the one that was seen first.
 fn most_memorable(writer: Spectator, sights: [Sight]) -> Sight? {
   claim if result is some(sight) { sights.has(sight) }
   spec top = if result is some(sight) { weight_like(writer, sights, sight) } else { 0 }

@@ -88,15 +88,27 @@ test "a second nap isn't mentioned, so it doesn't cost a scene its praise" {
   ]
 }
 
-test "a walkout is the only fault mentioned, so a worse one doesn't cost a scene its praise" {
+test "a leaver praises neither the scene that they blame nor the one that they left" {
   var writer = Spectator(critic)
-  sit_through(edit writer, 0, :kiss, fps: 10, looks: 5)
-  sit_through(edit writer, 0, :kiss, fps: 25, looks: 19)
-  sit_through(edit writer, 1, :speech, fps: 25, looks: 1)
+  sit_through(edit writer, 0, :chase, fps: 25, looks: 5)
+  sit_through(edit writer, 1, :kiss, fps: 10, looks: 5)
+  sit_through(edit writer, 1, :kiss, fps: 25, looks: 19)
+  sit_through(edit writer, 2, :kiss, fps: 10, looks: 5)
+  sit_through(edit writer, 2, :kiss, fps: 25, looks: 4)
   expect review_by(writer).remarks == [
-    Remark { scene: 0, point: :praise(:delighted) },
-    Remark { scene: 1, point: :walkout(:too_fast) },
+    Remark { scene: 0, point: :praise(:pleased) },
+    Remark { scene: 1, point: :complaint(:too_fast) },
+    Remark { scene: 2, point: :departure },
   ]
+}
+
+test "a tie between two faults in one scene goes to the one seen first, though it ended last" {
+  (first, second, blamed) = each((25, 10, Impression.too_fast), (10, 25, Impression.too_slow))
+  var writer = Spectator(critic)
+  sit_through(edit writer, 0, :speech, fps: first, looks: 1)
+  sit_through(edit writer, 0, :speech, fps: second, looks: 10)
+  sit_through(edit writer, 0, :speech, fps: first, looks: 9)
+  expect review_by(writer).remarks == [Remark { scene: 0, point: :walkout(blamed) }]
 }
 
 expect [5, 6, 12, 13, 22, 23].map(stars_for) == [5, 4, 4, 3, 3, 2]

@@ -65,7 +65,11 @@ test "there's no praise from someone who only enjoyed the scene that they left" 
   audience = play_spells(1, :short, []).audience
   expect audience.count(is_praising) == 0
   expect letter(audience[rosa], rosa)
-    == (1, "I have seen cheese ripen faster than the chase by the windmill. I walked out.")
+    == (
+      1,
+      "I blinked, and missed half of the pie fight in the high street. "
+        + "I walked out during the chase by the windmill.",
+    )
 }
 
 test "praise passes from the scene of a walkout to the next best" {
@@ -74,36 +78,44 @@ test "praise passes from the scene of a walkout to the next best" {
     == (
       1,
       "Whoever sped up the speech at the station is a comic genius. "
-        + "I have seen cheese ripen faster than the chase by the windmill. I walked out.",
+        + "I blinked, and missed half of the pie fight in the high street. "
+        + "I walked out during the chase by the windmill.",
     )
-  expect letter(audience[gruff], gruff)
+  expect letter(audience[lin], lin)
     == (
       1,
-      "The speech at the station made me want to vote for someone. "
-        + "The pie fight in the high street was so fast that I couldn't tell who had been hit. "
-        + "I went home.",
+      "I agreed with every word of the speech at the station. "
+        + "What was the hurry in the pie fight in the high street? I left.",
     )
 }
 
 test "everyone but Rosa finds a sprint too fast, and most praise a speech that was spared it" {
   left_pie_fight = Remark { scene: 1, point: :walkout(:too_fast) }
-  for writer in play_spells(1, :short, []).audience[..rosa] {
-    expect review_by(writer) == review_of(1, [left_pie_fight])
+  blames_speech = review_of(1, [
+    Remark { scene: 0, point: :complaint(:too_fast) },
+    Remark { scene: 1, point: :departure },
+  ])
+  for seat, writer in play_spells(1, :short, []).audience[..rosa] {
+    // Only the saintly sit through enough of the pie fight for it to cost more than the speech.
+    is_saintly = villagers[seat].tastes.temper == :saintly
+    expect review_by(writer)
+      == if is_saintly { review_of(1, [left_pie_fight]) } else { blames_speech }
   }
 
-  left_chase = Remark { scene: 2, point: :walkout(:too_fast) }
+  fast_pie_fight = Remark { scene: 1, point: :complaint(:too_fast) }
+  left_chase = Remark { scene: 2, point: :departure }
   delighted = Remark { scene: 0, point: :praise(:delighted) }
   pleased = Remark { scene: 0, point: :praise(:pleased) }
   tickled = Remark { scene: 0, point: :praise(:tickled) }
   expect play_spells(1, :short, [2s, 2s]).audience[..rosa].map(review_by) == [
-    review_of(1, [delighted, left_pie_fight]),
+    blames_speech,
     review_of(1, [pleased, left_pie_fight]),
-    review_of(1, [delighted, left_chase]),
+    review_of(1, [delighted, fast_pie_fight, left_chase]),
     review_of(1, [pleased, left_pie_fight]),
-    review_of(1, [pleased, left_pie_fight]),
+    blames_speech,
     review_of(1, [left_pie_fight]),
     review_of(1, [pleased, left_pie_fight]),
-    review_of(1, [pleased, left_chase]),
+    review_of(1, [pleased, fast_pie_fight, left_chase]),
     review_of(1, [left_pie_fight]),
     review_of(1, [tickled, left_pie_fight]),
     review_of(1, [delighted, left_pie_fight]),
@@ -163,6 +175,19 @@ test "a leaver who saw no fault for a whole second blames their last look" {
 
   expect letter(writer, gruff)
     == (1, "The chase at the station was so fast that I saw nothing but legs. I went home.")
+}
+
+test "a nap in the scene that someone left is told after their complaint, and before they go" {
+  var writer = Spectator(villagers[vicar].tastes)
+  sit_through(edit writer, 0, :speech, fps: 25, looks: 37)
+  sit_through(edit writer, 5, :kiss, fps: 6, looks: 75)
+  sit_through(edit writer, 5, :kiss, fps: 25, looks: 1)
+  expect letter(writer, vicar)
+    == (
+      1,
+      "I blinked, and missed half of the speech at the station. "
+        + "I had a lovely dream during the kiss on the pier. I left during the kiss on the pier.",
+    )
 }
 
 fn gruff_after_a_slip(looks: Int) -> Spectator {
