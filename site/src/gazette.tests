@@ -1,5 +1,5 @@
 import test_tabs { BrowserTab, becomes_true, css, wait }
-import ./helpers { gauge, let_it_stall, open_cinema }
+import ./helpers { let_it_stall, open_cinema, ride_until }
 import ./rules/villagers { villagers }
 
 with test_tabs
@@ -66,26 +66,11 @@ test "Space scrolls the paper, and Shift+Space scrolls it back" {
   expect becomes_true(2s, () => tab.bounding_box(css("#gazette")).y > top - 100)
 }
 
-// Rides by the gauge, as a person would, aiming at the middle of each scene's band.
-fn ride_to_the_end(tab: BrowserTab) {
-  var is_down = false
-  while tab.count(css("#gazette")) == 0 {
-    scene = tab.name_of(css("#stage"))
-    aims = [("chase", 24.0), ("pie fight", 19.0), ("kiss", 10.0), ("sunset", 8.0)]
-    (_, aim) = aims.first_where(((word, _)) => scene.contains("the {word} ")) else ("speech", 15.0)
-    speed = gauge(tab, "speed").cut(' ').0.to_float() else panic("the gauge has no number")
-    if is_down and speed >= aim + 1 { tab.key_up("space") }
-    if not is_down and speed < aim - 1 { tab.key_down("space") }
-    is_down = if is_down { speed < aim + 1 } else { speed < aim - 1 }
-    wait(200ms)
-  }
-}
-
 test "a good ride keeps everyone, and the total is the sum of the stars that are printed" {
   set_time_limit(20m)
   tab = open_cinema()
   tab.resize(360, 700)
-  ride_to_the_end(tab)
+  ride_until(tab, () => tab.count(css("#gazette")) == 1)
   stars = tab.texts(css(".stars")).sum(row => row.split_text("★").list().size - 1)
   expect stars > 36
   expect tab.is_visible(

@@ -11,9 +11,30 @@ pub fn open_cinema(address: Str = "/") -> BrowserTab {
 
 pub fn gauge(tab: BrowserTab, name: Str) -> Text { tab.texts(css(".gauge.{name} strong"))[0] }
 
+pub fn speed_of(tab: BrowserTab) -> F64 {
+  gauge(tab, "speed").cut(' ').0.to_float() else panic("the gauge has no number")
+}
+
 // Starts the show and never pedals again, until the last villager has gone.
 pub fn let_it_stall(tab: BrowserTab) {
   tab.set_frame_rate(16)
   tab.press("space")
   wait(7s)
+}
+
+// Rides by the gauge, as a person would, aiming at the middle of each scene's band, and then lets go.
+pub fn ride_until(tab: BrowserTab, is_done: fn() -> Bool) {
+  var is_down = false
+  while not is_done() {
+    scene = tab.name_of(css("#stage"))
+    aims = [("chase", 24.0), ("pie fight", 19.0), ("kiss", 10.0), ("sunset", 8.0)]
+    (_, aim) = aims.first_where(((word, _)) => scene.contains("the {word} ")) else ("speech", 15.0)
+    speed = speed_of(tab)
+    if is_down and speed >= aim + 1 { tab.key_up("space") }
+    if not is_down and speed < aim - 1 { tab.key_down("space") }
+    is_down = if is_down { speed < aim + 1 } else { speed < aim - 1 }
+    wait(200ms)
+  }
+
+  if is_down { tab.key_up("space") }
 }

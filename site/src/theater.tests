@@ -1,7 +1,7 @@
 // These read the canvases back. Most use short film No. 1, which has 919 frames: a speech, a pie
 // fight from frame 114, a chase from 274, a sunset from 494, a chase from 585 and a kiss from 805.
 import test_tabs { BrowserTab, TestColor, css, wait }
-import ./helpers { gauge, let_it_stall, open_cinema }
+import ./helpers { gauge, let_it_stall, open_cinema, ride_until, speed_of }
 
 with test_tabs
 
@@ -147,18 +147,56 @@ test "the strip's pictures show the action of their own scenes" {
   for x in [68.0, 648.0, 1141.0] { expect color_in(tab, "#strip", x, 11).r > 200 }
 }
 
+const white = solid(255, 255, 255)
+const red = solid(255, 106, 85)
+const amber = solid(255, 176, 32)
+const green = solid(127, 232, 168)
+
 test "the dot is at the wheel's speed, green inside the band and red outside it" {
   set_time_limit(120s)
   tab = open_cinema()
   tab.key_down("space")
   wait(1500ms)
-  expect color_in(tab, "#strip", 300, level(15)) == solid(127, 232, 168)
+  expect color_in(tab, "#strip", 300, level(15)) == green
   wait(1500ms)
-  expect color_in(tab, "#strip", 300, level(25.7)) == solid(255, 106, 85)
+  expect color_in(tab, "#strip", 300, level(25.7)) == red
 
   // A second ago the wheel was at 19, and 22 frames have passed since, at 2.4 across for each.
   expect color_in(tab, "#strip", 247, level(19)).a > 200
   expect color_in(tab, "#strip", 247, level(22)).a == 0
+}
+
+// This takes the strip to be close up, as it is a second into the show.
+fn dot(tab: BrowserTab) -> TestColor { color_in(tab, "#strip", 300, level(speed_of(tab))) }
+
+test "the dot is white before the first push, and red on a title card that has stalled" {
+  set_time_limit(120s)
+  tab = open_cinema()
+  wait(100ms)
+  expect color_in(tab, "#strip", 14, level(0)) == white
+  tab.key_down("space")
+  wait(200ms)
+  tab.key_up("space")
+  wait(2s)
+  expect shows_card(tab) and dot(tab) == red
+
+  tab.key_down("space")
+  wait(500ms)
+  expect shows_card(tab) and dot(tab) == white
+}
+
+test "the dot is amber, and the gauge says dim, while a sunset is too dark for Dr. Lin" {
+  set_time_limit(5m)
+
+  // Film No. 6's second scene is a sunset.
+  tab = open_cinema("/?film=6")
+  ride_until(tab, () => tab.name_of(css("#stage")).contains("the sunset"))
+  while speed_of(tab) > 9.5 { wait(100ms) }
+  expect dot(tab) == green and not gauge(tab, "lamp").contains("dim")
+
+  while speed_of(tab) > 7 { wait(100ms) }
+  expect tab.texts(css("li small"))[10] == "Too dark"
+  expect dot(tab) == amber and gauge(tab, "lamp") == "54% dim"
 }
 
 test "the prickly colonel's bench empties while the saintly vicar is still on his" {
