@@ -22,7 +22,8 @@ pub fn let_it_stall(tab: BrowserTab) {
   wait(7s)
 }
 
-// Rides by the gauge, as a person would, aiming at the middle of each scene's band, and then lets go.
+// Rides by the gauge, as a person would, aiming at the middle of each scene's band, and then lets
+// go.
 pub fn ride_until(tab: BrowserTab, is_done: fn() -> Bool) {
   var is_down = false
   while not is_done() {

@@ -3,6 +3,7 @@
 import ../rules/bicycle { fps, top_speed }
 import ../rules/film { Kind, Scene, card_frames }
 import ../rules/show { Reading, Show }
+import ../rules/signal { Signal, signal_of }
 import ./layout
 import ./movie
 import ./pen { Area, Pen, Point, mix, sans }
@@ -132,16 +133,15 @@ fn paint_walkouts(pen: Pen, ruler: Ruler, show: Show) {
 }
 
 fn paint_gate(pen: Pen, x: F64, show: Show) {
-  sight = show.sight()
-  color = if sight.is_at_best_speed() {
-    "#7fe8a8"
-  } else if sight.is_card {
-    "#ffffff"
-  } else {
-    "#ff6a55"
-  }
-
+  dot = (x, y_of(show.bicycle.speed))
   pen.line("#f0b455", 2, [(x, 0), (x, strip_height)])
-  pen.disc("#0c0e1f", (x, y_of(sight.speed)), 8.5)
-  pen.disc(color, (x, y_of(sight.speed)), 6)
+  pen.disc("#0c0e1f", dot, 8.5)
+  pen.disc(dot_color(signal_of(show)), dot, 6)
+}
+
+table dot_color(signal: Signal) -> Str {
+  :white => "#ffffff"
+  :green => "#7fe8a8"
+  :amber => "#ffb020"
+  :red   => "#ff6a55"
 }
