@@ -21,8 +21,6 @@ The spec doesn't settle these, so they're the owner's to decide.
 - **Must every epic let the rider keep everyone?** The tests' planning rider keeps all twelve in every
   short and feature, but loses someone in about a tenth of the epics. For some 65 of those, such as
   No. 28, no ride that keeps them all is known. The studio could leave such plots out.
-- **Should the dot warn of more than the band?** It stays white on a title card that has stalled, and
-  green in a sunset that's too dim for weak eyes, while patience is being lost. It could turn red.
 
 ## How to play
 
@@ -31,6 +29,9 @@ The spec doesn't settle these, so they're the owner's to decide.
 - **Keep the dot in the band.** The strip previews the film, with each scene's best speeds under its
   pictures. A chase wants 22 to 27 frames a second, and a sunset 5 to 10. A scene opens on a title
   card, where any speed of 2 or more will do.
+- **Watch the dot's color.** It's green in the band and red outside it, or white on a title card. Below
+  2 frames a second it's red, on a card too. Past the card and in the band, it's amber if the lamp is
+  too dim for anyone who's seated and awake, and the Lamp gauge then says "dim".
 - **Coast for as long as you dare.** Legs recover faster the longer they're still, and not at all
   between quick taps. If they run out you get a cramp, and can't pedal for about three seconds.
 - **Know your audience.** The guest list says who forgives a slow scene, who laughs at a fast one and
@@ -117,6 +118,13 @@ doesn't cost a scene its praise.
   that counts, if there is one, weighed in the same way.
 - Only tested: that a tie for the praise or the fault goes to the one seen first, and the wording and
   printing, as above.
+
+**During the show, the dot is never green or white while someone who's seated and awake would complain
+of what's on the screen.** Before the first push and after the end, it goes by the band and the card
+alone.
+- Proved: that holds of the color that's chosen for the dot, and each color is chosen just when How to
+  play says.
+- Only tested: that the dot is painted in that color, and that the Lamp gauge says "dim" with amber.
 
 **The stars.** It's proved that only those who walk out give one star, and that they all do, and that
 someone who found no fault gives five. The steps in between are only tested.

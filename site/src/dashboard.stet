@@ -1,9 +1,11 @@
 // The rider's gauges, and the pedal.
 import ./cinema
 import ./rules/bicycle { fps, top_speed }
+import ./rules/signal { signal_of }
 
 live speed = cinema.show.bicycle.speed
 live lamp = cinema.show.bicycle.brightness
+live is_dim = signal_of(cinema.show) == :amber
 live legs = cinema.show.bicycle.legs()
 live has_cramp = cinema.show.bicycle.has_cramp
 live seated = cinema.show.seated_count()
@@ -29,7 +31,12 @@ pub view Dashboard() {
     } else {
       <Pedal/>
     }
-    <Gauge label="Lamp" reading="{@lamp}%" percent={@lamp} class="lamp"/>
+    <Gauge
+      label="Lamp"
+      reading={if @is_dim { "{@lamp}% dim" } else { "{@lamp}%" }}
+      percent={@lamp}
+      class="lamp"
+    />
     <Gauge
       label="Audience"
       reading="{@seated} of {@seats}"

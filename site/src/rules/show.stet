@@ -74,6 +74,8 @@ pub fn Show.is_over(self) -> Bool {
   @reel.has_run_out or @seated_count() == 0
 }
 
+pub fn Show.is_under_way(self) -> Bool { @has_begun() and not @is_over() }
+
 // What's on the screen now.
 pub fn Show.sight(self) -> Sight {
   claim result.speed == @bicycle.speed and result.brightness == @bicycle.brightness

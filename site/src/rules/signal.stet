@@ -23,6 +23,13 @@ pub fn signal_of(show: Show) -> Signal {
   claim (result == :white) == (on_screen.is_card and not is_in_band and not is_stalled)
 
   sight = show.sight()
-  if sight.is_at_best_speed() { return :green }
-  if sight.is_card { :white } else { :red }
+  if show.is_under_way() and sight.is_stalled() { return :red }
+  if sight.is_card {
+    return if sight.is_at_best_speed() { :green } else { :white }
+  }
+
+  if not sight.is_at_best_speed() { return :red }
+
+  is_too_dark = show.audience.any(it => it.is_watching() and it.tastes.judge(sight) == :too_dark)
+  if show.is_under_way() and is_too_dark { :amber } else { :green }
 }

@@ -66,6 +66,8 @@ pub fn Spectator.is_asleep(self) -> Bool {
   @nap_left > 0
 }
 
+pub fn Spectator.is_watching(self) -> Bool { not @has_left() and not @is_asleep() }
+
 // How much of their patience they have left, from 0 to 1.
 pub fn Spectator.mood(self) -> F64 { F64(max(@goodwill, 0)) / F64(@tastes.temper.patience) }
 

@@ -64,6 +64,8 @@ pub fn Impression.is_enjoyment(self) -> Bool {
 // Below this speed, the picture is as good as stopped.
 const stall_speed = 2 * fps
 
+pub fn Sight.is_stalled(self) -> Bool { @speed < stall_speed }
+
 pub fn Sight.is_at_best_speed(self) -> Bool { @kind.slowest * fps <= @speed <= @kind.fastest * fps }
 
 pub fn Tastes.judge(self, sight: Sight) -> Impression {
@@ -92,7 +94,7 @@ pub fn Tastes.judge(self, sight: Sight) -> Impression {
   claim if result is :pleased | :delighted { slowest <= sight.speed <= fastest }
   claim if result == :delighted { sight.kind == @favorite }
 
-  if sight.speed < stall_speed { return :stalled }
+  if sight.is_stalled() { return :stalled }
   if sight.is_card { return :waiting }
   if sight.speed < (sight.kind.slowest - @pace.forgives_below) * fps { return :too_slow }
   if sight.speed > (sight.kind.fastest + @pace.forgives_above) * fps { return :too_fast }
