@@ -1,7 +1,8 @@
 // These read the canvases back. Most use short film No. 1, which has 919 frames: a speech, a pie
 // fight from frame 114, a chase from 274, a sunset from 494, a chase from 585 and a kiss from 805.
 import test_tabs { BrowserTab, TestColor, css, wait }
-import ./helpers { gauge, let_it_stall, open_cinema, ride_until, speed_of }
+import ./helpers { gauge, let_it_stall, open_cinema, ride_until, small_phones, speed_of }
+import ./rules/film { Kind }
 
 with test_tabs
 
@@ -131,6 +132,47 @@ test "the strip puts each scene's band at its place in the film, and at its best
     expect color_in(tab, "#strip", x, level(slowest - 1)).a == 0
     expect color_in(tab, "#strip", x, level(fastest + 1)).a == 0
   }
+}
+
+// A label is in its band's color, and is centered on the middle of its scene's action.
+data Label { kind: Kind, color: TestColor, middle_frame: F64, fewest_rows: Int }
+
+// In type of 9 pixels a capital is 7 high, and a tail such as the p's adds 2.
+const speech_label = Label {
+  kind: :speech,
+  color: solid(111, 195, 201),
+  middle_frame: 69,
+  fewest_rows: 9,
+}
+
+// `frame` is the one in the gate.
+fn expect_to_read(tab: BrowserTab, label: Label, frame: F64) {
+  box = tab.bounding_box(css("#strip"))
+  scale = box.height / 176
+  middle = box.width / 4 + (label.middle_frame - frame) * 2.4 * scale
+  (top, bottom) = (level(F64(label.kind.fastest)) * scale, level(F64(label.kind.slowest)) * scale)
+  columns = List.filled_by(36, i => middle + F64(2 * i - 36)).filter(x => x < box.width)
+  rows = List.filled_by(box.height.to_int_clamped(0, 999), row => F64(row) + 0.5)
+
+  beside_band = rows.filter(y => top - 15 < y < top - 1 or bottom + 1 < y < bottom + 20)
+  inked = beside_band.filter(y => columns.any(x => {
+    (found, ink) = (tab.color_at(css("#strip"), x, y), label.color)
+    found.a > 60
+      and (found.r - ink.r).abs() + (found.g - ink.g).abs() + (found.b - ink.b).abs() < 20
+  }))
+
+  expect inked.size >= label.fewest_rows
+  expect inked.last() != rows.last()
+}
+
+test "on a small phone, the speech's label is in type of 9 pixels or more" {
+  set_time_limit(5m)
+  (width, height) = each(small_phones)
+  tab = open_cinema()
+  tab.resize(width, height)
+  tab.key_down("space")
+  wait(3s)
+  expect_to_read(tab, speech_label, frame: 44)
 }
 
 test "the strip's pictures show the action of their own scenes" {
