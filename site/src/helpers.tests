@@ -9,7 +9,7 @@ pub fn open_cinema(address: Str = "/") -> BrowserTab {
   tab
 }
 
-pub const small_phones = [(320, 500), (375, 553), (560, 300), (667, 375)]
+pub const small_phones: List<(Int, Int)> = [(320, 500), (375, 553), (560, 300), (667, 375)]
 
 pub fn gauge(tab: BrowserTab, name: Str) -> Text { tab.texts(css(".gauge.{name} strong"))[0] }
 

@@ -134,10 +134,10 @@ test "the strip puts each scene's band at its place in the film, and at its best
   }
 }
 
-// A label is in its band's color, and is centered on the middle of its scene's action.
-data Label { kind: Kind, color: TestColor, middle_frame: F64, fewest_rows: Int }
+// A label is in its band's color, and is centered on the middle of its scene's action. In type of 9
+// pixels a capital has 7 rows of ink, and a tail such as the p's adds 2.
+data Label { kind: Kind, color: TestColor, middle_frame: F64, fewest_rows: Int = 7 }
 
-// In type of 9 pixels a capital is 7 high, and a tail such as the p's adds 2.
 const speech_label = Label {
   kind: :speech,
   color: solid(111, 195, 201),
@@ -151,7 +151,7 @@ fn expect_to_read(tab: BrowserTab, label: Label, frame: F64) {
   scale = box.height / 176
   middle = box.width / 4 + (label.middle_frame - frame) * 2.4 * scale
   (top, bottom) = (level(F64(label.kind.fastest)) * scale, level(F64(label.kind.slowest)) * scale)
-  columns = List.filled_by(36, i => middle + F64(2 * i - 36)).filter(x => x < box.width)
+  columns = List.filled_by(36, i => middle + F64(2 * i - 36)).filter(x => 0 <= x < box.width)
   rows = List.filled_by(box.height.to_int_clamped(0, 999), row => F64(row) + 0.5)
 
   beside_band = rows.filter(y => top - 15 < y < top - 1 or bottom + 1 < y < bottom + 20)
@@ -173,6 +173,37 @@ test "on a small phone, the speech's label is in type of 9 pixels or more" {
   tab.key_down("space")
   wait(3s)
   expect_to_read(tab, speech_label, frame: 44)
+}
+
+// These are the smallest strips of each layout, and some that are larger.
+const label_windows = small_phones + [(501, 500), (699, 700), (700, 520), (932, 430), (1280, 800)]
+
+test "every kind of label can be read whole while the film runs, in any window that fits" {
+  set_time_limit(8m)
+  (address, label) = each(
+    ("/", speech_label),
+    (
+      "/",
+      Label { kind: :pie_fight, color: solid(236, 200, 90), middle_frame: 206, fewest_rows: 9 },
+    ),
+    ("/?film=8", Label { kind: :chase, color: solid(240, 138, 93), middle_frame: 236 }),
+    ("/?film=6", Label { kind: :sunset, color: solid(179, 160, 242), middle_frame: 171.5 }),
+    (
+      "/?film=6&length=feature",
+      Label { kind: :kiss, color: solid(238, 147, 184), middle_frame: 218 },
+    ),
+  )
+  tab = open_cinema(address)
+  tab.key_down("space")
+  wait(4700ms)
+
+  // A pause holds the strip still, and close up.
+  tab.press("escape")
+  for (width, height) in label_windows {
+    tab.resize(width, height)
+    wait(100ms)
+    expect_to_read(tab, label, frame: 94)
+  }
 }
 
 test "the strip's pictures show the action of their own scenes" {
