@@ -34,6 +34,9 @@ pub fn Pen.begin(self, width: F64, height: F64) {
   @context.line_join = :round
 }
 
+// How many CSS pixels the canvas takes up from side to side.
+pub fn Pen.css_width(self) -> F64 { F64(@context.canvas.client_width) }
+
 // Paints with the origin moved to `origin`. A `facing` of -1 flips left and right.
 pub fn Pen.at(
   self,
@@ -182,6 +185,11 @@ pub fn Pen.write(
   @context.text_baseline = :middle
   @context.fill_style = color
   @context.fill_text(words, at.0, at.1, max_width: room else 10_000.0)
+}
+
+pub fn Pen.width_of(self, font: Str, words: Str) -> F64 {
+  @context.font = font
+  @context.measure_text(words).width
 }
 
 fn Pen.trace(self, points: [Point]) {

@@ -16,6 +16,10 @@ const chart_top = 72.0
 const chart_bottom = 170.0
 const margin = 14.0
 
+// On a small strip, the labels grow while the film runs, to keep 9 CSS pixels and a little to spare.
+const usual_label_size = 12.0
+const fewest_label_pixels = 9.5
+
 // Close up, the gate stands still at this share of the width, and the film runs past it.
 const gate_share = 0.25
 const close_pixels_per_frame = 2.4
@@ -52,12 +56,17 @@ pub fn paint_strip(pen: Pen, show: Show, zoom: F64) {
   film = show.reel.film
   width = if layout.is_narrow() { 480.0 } else { 1200.0 }
   ruler = Ruler(width, film.frame_count(), show.reel.position(), zoom)
+  label_size = if show.is_under_way() {
+    max(usual_label_size, fewest_label_pixels * width / pen.css_width())
+  } else {
+    usual_label_size
+  }
 
   pen.begin(width, strip_height)
   paint_sprockets(pen, ruler)
   for scene in film.scenes {
     paint_pictures(pen, ruler, scene)
-    paint_band(pen, ruler, scene)
+    paint_band(pen, ruler, scene, label_size)
   }
 
   paint_trace(pen, ruler, show)
@@ -91,7 +100,7 @@ fn paint_pictures(pen: Pen, ruler: Ruler, scene: Scene) {
 }
 
 // The band is faint under the title card, where any speed will do.
-fn paint_band(pen: Pen, ruler: Ruler, scene: Scene) {
+fn paint_band(pen: Pen, ruler: Ruler, scene: Scene, label_size: F64) {
   kind = scene.kind
   (left, right) = (ruler.x(F64(scene.start)), ruler.x(F64(scene.end)))
   action = ruler.x(F64(scene.start + card_frames))
@@ -101,14 +110,16 @@ fn paint_band(pen: Pen, ruler: Ruler, scene: Scene) {
   pen.faded(0.2, () => pen.rect(color_of(kind), left, top, right - left, bottom - top, radius: 4))
   pen.rect(color_of(kind), action, top, right - action, bottom - top, radius: 4)
 
-  label = if right - action > 110 {
-    "{kind.label} {kind.slowest}–{kind.fastest}"
-  } else {
-    "{kind.label}"
-  }
+  font = "600 {label_size.to_fixed(1)}px {sans}"
+  room = max(right - left, 40.0)
+  in_full = "{kind.label} {kind.slowest}–{kind.fastest}"
+  is_roomy = right - action > 110 and pen.width_of(font, in_full) <= room
+  label = if is_roomy { in_full } else { "{kind.label}" }
 
-  spot = ((action + right) / 2, bottom + 11)
-  pen.write(color_of(kind), "600 12px {sans}", label, spot, room: max(right - left, 40.0))
+  // A label goes under its band, unless the strip's foot would cut it off.
+  gap = 5 + label_size / 2
+  y = if bottom + gap + label_size / 2 <= strip_height { bottom + gap } else { top - gap }
+  pen.write(color_of(kind), font, label, ((action + right) / 2, y), room: room)
 }
 
 fn paint_trace(pen: Pen, ruler: Ruler, show: Show) {
