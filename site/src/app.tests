@@ -1,5 +1,5 @@
 import test_tabs { BrowserTab, css, wait }
-import ./helpers { gauge, let_it_stall, open_cinema }
+import ./helpers { gauge, let_it_stall, open_cinema, small_phones }
 
 with test_tabs
 
@@ -176,6 +176,32 @@ test "a browser that paints 5 pictures a second slows the show, and doesn't race
 
   // At full pace, 8 seconds of pedaling would pass the speech's 114 frames. Only 40 were painted.
   expect tab.name_of(css("#stage")).ends_with("the speech at the station")
+}
+
+// The stage's own notice has the title, on a screen that's in the wide stage's last 42%. Its type
+// is a fiftieth of that stage's width, so it takes a stage of 450 to be 9 pixels.
+fn is_title_clear_on_stage(tab: BrowserTab) -> Bool {
+  (stage, notice) = (tab.bounding_box(css("#stage")), tab.bounding_box(css(".poster")))
+  stage.width > 2 * stage.height
+    and stage.width >= 450
+    and notice.x + notice.width <= stage.x + 0.58 * stage.width
+}
+
+fn expect_to_read_opening(tab: BrowserTab, title: Str, width: Int, height: Int) {
+  expect is_title_clear_on_stage(tab) or tab.has_text(css(".poster"), title)
+  notice = tab.bounding_box(css(".poster"))
+  expect notice.x >= 0 and notice.x + notice.width <= F64(width)
+  expect notice.y >= 0 and notice.y + notice.height <= F64(height)
+  expect not tab.overflows_horizontally(css(".poster"))
+  for part in ["#strip", "#pedal"] { expect not notice.overlaps(tab.bounding_box(css(part))) }
+}
+
+test "on a small phone, the film's title and the whole opening notice can be read at once" {
+  set_time_limit(120s)
+  (width, height) = each(small_phones)
+  tab = open_cinema()
+  expect_to_fit(tab, width, height)
+  expect_to_read_opening(tab, "The Revenge of Doctor Pudding", width, height)
 }
 
 fn expect_to_fit(tab: BrowserTab, width: Int, height: Int) {
