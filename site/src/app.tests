@@ -232,11 +232,15 @@ test "the stage, the strip and the pedal are all in sight at once" {
 // These sizes are on both sides of each point where the layout changes.
 test "they fit a window that's 320 by 500 or more upright, or 560 by 300 or more sideways" {
   set_time_limit(8m)
-  tab = open_cinema("/?film=9999&length=feature")
+
+  // No film has a longer billing or title.
+  tab = open_cinema("/?film=9937&length=feature")
   tab.store(:local, "pedal-cinema-bests", `{"stars":{"feature":60}}`)
-  for width in [320, 414, 500, 519, 560, 699, 700, 932, 1920] {
+  for width in [320, 414, 500, 501, 519, 560, 665, 666, 699, 700, 932, 1920] {
     for height in [300, 360, 500, 519, 520, 700, 1080] {
-      if width >= 560 or height >= 500 { expect_to_fit(tab, width, height) }
+      if width < 560 and height < 500 { continue }
+      expect_to_fit(tab, width, height)
+      expect_to_read_opening(tab, "The Trouble with the Baker's Niece", width, height)
     }
   }
 }
