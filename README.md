@@ -46,7 +46,9 @@ There are 9,999 films at each of three lengths. The address names the film, so a
 same one. The browser keeps your best total for each length, and whether the piano is muted.
 
 The stage, the strip and the pedal all fit in a window that's at least 320 by 500 upright, or 560 by
-300 sideways. A smaller one may have to be scrolled.
+300 sideways. In any such window, the film's title and the opening notice can be read before the first
+push, and while the film runs the strip's labels are whole and in type of 9 pixels or more. A smaller
+window may have to be scrolled.
 
 ## The rules, and how they're kept
 
@@ -140,9 +142,9 @@ someone who found no fault gives five. The steps in between are only tested.
 
 The rest is only tested: the films' plots, the controls, the layout and the saved scores. One test
 makes all 29,997 films. On films 1 to 3, simulated riders check that one who plans their rests can keep
-the whole village, and that one who taps through an epic can't. Page tests read the strip's bands and
-trace, and two of the benches, back from the canvases. The piano's notes are tested, but nobody has
-listened to it.
+the whole village, and that one who taps through an epic can't. Page tests read the strip's bands,
+labels and trace, and two of the benches, back from the canvases. The piano's notes are tested, but
+nobody has listened to it.
 
 ## The code
 

@@ -202,6 +202,10 @@ test "on a small phone, the film's title and the whole opening notice can be rea
   tab = open_cinema()
   expect_to_fit(tab, width, height)
   expect_to_read_opening(tab, "The Revenge of Doctor Pudding", width, height)
+
+  // The pedal sinks while it's held, and has to fit then too.
+  tab.key_down("space")
+  expect_to_fit(tab, width, height)
 }
 
 fn expect_to_fit(tab: BrowserTab, width: Int, height: Int) {

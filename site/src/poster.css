@@ -29,14 +29,24 @@ h2 {
   line-height: 1.15;
 }
 
+/* The stage's screen has the film's title, so the notice gives it only where it covers that. */
+.tonight {
+  display: none;
+  color: var(--gold);
+}
+
 @media (width < 700px) and ((orientation: portrait) or (height >= 520px)) {
+  .tonight { display: block }
+
+  /* It's wider than the smallest stage, or its words would be tall enough to push the pedal out. */
   .poster:not(.is-empty) {
     align-content: center;
     justify-items: center;
-    width: 94%;
+    justify-self: center;
+    width: max(94%, 280px);
     max-width: none;
     min-height: 50%;
-    margin: 2% 3%;
+    margin: 2% 0;
     background: #0c0e1f;
     font-size: clamp(0.75rem, 3.9cqw, 1.1rem);
     text-align: center;
@@ -45,9 +55,11 @@ h2 {
 
 /* Beside the screen of a very small stage, the words would be tall enough to push the strip down. */
 @container (width < 480px) {
-  .poster { max-width: none }
-}
+  .tonight { display: block }
 
-@container (width < 240px) {
-  .poster:not(.is-empty) { padding: 0.5em }
+  .poster:not(.is-empty) {
+    gap: 0.3em;
+    max-width: none;
+    padding: 0.5em 0.8em;
+  }
 }

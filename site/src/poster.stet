@@ -6,6 +6,7 @@ pub view Poster() {
     match cinema.phase {
       :waiting => {
         <h2>"You are the projector"</h2>
+        <p class="tonight">"Tonight: " <cite>{cinema.show.reel.film.title}</cite></p>
         <p>
           "Hold " <kbd>"Space"</kbd> " or the big button to pedal, and let go to coast. "
           <kbd>"Esc"</kbd> " pauses."

@@ -6,6 +6,7 @@ canvas {
 
 .theater {
   display: grid;
+  grid-template-columns: 100%;
   container-type: inline-size;
 }
 
@@ -23,9 +24,9 @@ canvas {
   #strip { aspect-ratio: 480 / 176 }
   .theater canvas { aspect-ratio: 600 / 620 }
 
-  /* In a short window the stage gives way, since the title, the strip and the pedal need 292px. */
+  /* In a short window the stage gives way, since the title, the strip and the pedal need 294px. */
   .theater {
     justify-self: center;
-    width: clamp(200px, (100dvh - 292px) * 600 / 620, 100%);
+    width: clamp(200px, (100dvh - 294px) * 600 / 620, 100%);
   }
 }
