@@ -1,6 +1,6 @@
 // These read the canvases back. Most use short film No. 1, which has 919 frames: a speech, a pie
 // fight from frame 114, a chase from 274, a sunset from 494, a chase from 585 and a kiss from 805.
-import test_tabs { BrowserTab, TestColor, css, wait }
+import test_tabs { BrowserTab, TestColor, becomes_true, css, wait }
 import ./helpers { gauge, let_it_stall, open_cinema, ride_until, small_phones, speed_of }
 import ./rules/film { Kind }
 
@@ -293,4 +293,56 @@ test "the prickly colonel's bench empties while the saintly vicar is still on hi
   // The vicar has 56 left of 380, so only the start of his bar is filled, in red.
   expect color_in(tab, "#stage", 691, 416).r > 200
   expect color_in(tab, "#stage", 710, 416).r < 30
+}
+
+// The first chase's band turns solid at frame 298, so that edge shows how far the film has run, to
+// within a frame.
+fn frame_on_strip(tab: BrowserTab) -> Int {
+  for frame in reverse 170..210 {
+    if color_in(tab, "#strip", 300 + F64(298 - frame) * 2.4, level(24.5)).a > 150 { return frame }
+  }
+
+  panic("the chase isn't in sight")
+}
+
+fn seats_left_empty(tab: BrowserTab) -> List<Text> {
+  tab.texts(css("li.gone h3")).map(name => name.replace(" Went home", ""))
+}
+
+test "no kind of pause moves the film, or brings back those who have left" {
+  set_time_limit(8m)
+  leavers: List<Text> = ["Col. Gruff", "Odile", "Pip"]
+  tab = open_cinema()
+  tab.key_down("space")
+  wait(7700ms)
+  expect seats_left_empty(tab) == leavers
+  (guests, frame) = (tab.texts(css("li")), frame_on_strip(tab))
+
+  match each("by Escape", "by the button", "by leaving") {
+    "by Escape" => tab.press("escape")
+    "by the button" => tab.click("Pause")
+    else => {
+      tab.hide()
+      wait(1s)
+      tab.show()
+    }
+  }
+
+  tab.key_up("space")
+  always(() => gauge(tab, "audience") == "9 of 12", () => wait(2s))
+  expect tab.is_visible("Intermission") and tab.texts(css("li")) == guests
+  expect frame_on_strip(tab) == frame
+
+  // The wheel is still at 30 frames a second.
+  tab.key_down("space")
+  wait(500ms)
+  expect seats_left_empty(tab) == leavers and (frame_on_strip(tab) - (frame + 15)).abs() <= 1
+
+  // Anyone who had come back would have seen only the pie fight, and would blame that.
+  expect becomes_true(30s, () => tab.count(css("#gazette")) == 1)
+  for seat in [0, 4, 6] {
+    expect tab.texts(css(".stars"))[seat] == "★☆☆☆☆"
+    letter = tab.texts(css("article p"))[seat]
+    expect letter.contains("speech at the station") and letter.contains("during the pie fight")
+  }
 }
