@@ -62,6 +62,7 @@ says that the page can't panic: its indexes and sums are checked at run time whe
   stands, and waits for the browser's next picture, before it runs the show again.
 - Proved: no other method of the show that the page can call moves the film or changes the audience.
   That doesn't cover a plain function in show.stet, or replacing the whole show, as Start over does.
+  The rule that nobody comes back, below, does cover plain functions.
 - Proved: while the film runs, each picture has one frame painted on it, which is the one in the gate.
   The first and last frames get a picture too, and the notices before and after don't replace them.
 - Proved: a run uses all the time that it's given, up to 60 ms, unless it reaches a new frame or the
@@ -85,6 +86,16 @@ says that the page can't panic: its indexes and sums are checked at run time whe
   brighter lamp never costs goodwill, and a scene's place in the film makes no difference.
 - Only tested: the numbers in the tables of tastes and impressions, who dozes when, that the page gives
   each villager their own tastes, and that the screen is painted as bright as the lamp.
+
+**Someone who has left never comes back to that showing, and a pause changes nothing about the film or
+the audience.**
+- Proved, of all code that has a show: everyone who's seated has been there for every look so far, and
+  as many seats are empty as the last look left empty. Spectators arrive only with a new show, and get
+  a sight only in a run. Code that rewrote the record of looks too, or put back an earlier copy of the
+  whole show, would get past this.
+- Proved: pausing, letting go of the pedal and pressing it again leave the show just as it was, and so
+  does the loop while the show is paused. The proof of a press stops where it wakes the sound.
+- Only tested: that Escape, the Pause button and hiding the tab do nothing to the show but pause it.
 
 **A review never mentions a scene that played after its writer left.**
 - Proved: someone who leaves keeps the scene that was then playing as their last, and never changes

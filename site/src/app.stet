@@ -6,6 +6,7 @@ import ./guests { Guests }
 import ./program { Program }
 import ./rules/reel { Reel }
 import ./rules/show { Show }
+import ./rules/spectator { Spectator }
 import ./sound
 import ./theater { Theater }
 
@@ -13,6 +14,10 @@ import ./theater { Theater }
 claim never uses Reel.turn except [Show.run]
 claim never uses Show.run except [cinema.advance]
 claim never uses cinema.advance except [theater.project]
+
+// Spectators arrive only with a new show, and look at the screen only in a run.
+claim never uses Spectator.new except [Show.new]
+claim never uses Spectator.watch except [Show.run]
 
 view Page() {
   <main

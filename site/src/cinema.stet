@@ -43,15 +43,25 @@ fn open_doors(film_number: FilmNumber, film_length: Length) -> Show {
 
 // Pedaling also starts the show, or goes on with it after a pause.
 pub fn press(holder: Holder) {
+  // Waking the sound may run other handlers, so the proof goes only as far as that.
+  claim before sound.wake() { identical(@show, old @show) }
+
   if @phase == :over { return }
   @holders.add(holder)
   @phase = :running
   sound.wake()
 }
 
-pub fn release(holder: Holder) { @holders.swap_remove(holder) }
+pub fn release(holder: Holder) {
+  claim identical(@show, old @show)
+
+  @holders.swap_remove(holder)
+}
 
 pub fn pause() {
+  // A pause changes nothing about the film or the audience, as it begins, lasts or ends.
+  claim identical(@show, old @show)
+
   @holders = Set<Holder>()
   if @phase == :running { @phase = :paused }
 }
@@ -86,6 +96,7 @@ fn change_reels() {
 pub fn advance(elapsed_ms: Int) {
   // A run moves the film by a frame at most, so a second one could pass a frame that's unpainted.
   claim Show.run.calls.size <= 1
+  claim if old @phase != :running { identical(@show, old @show) }
 
   if @phase != :running { return }
   frame = @show.reel.frame

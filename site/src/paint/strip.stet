@@ -16,7 +16,8 @@ const chart_top = 72.0
 const chart_bottom = 170.0
 const margin = 14.0
 
-// On a small strip, the labels grow while the film runs, to keep 9 CSS pixels and a little to spare.
+// On a small strip, the labels grow while the film runs, to keep 9 CSS pixels and a little to
+// spare.
 const usual_label_size = 12.0
 const fewest_label_pixels = 9.5
 

@@ -26,6 +26,12 @@ pub type Show {
 }
   // Nobody has been there for a scene that hasn't played yet.
   claim every spectator in @audience { spectator.last_scene <= @reel.scene_index }
+  // Nobody comes back. Whoever is seated has been there for every look so far, and as many are gone
+  // as the last look left gone. These bind all code that has a show, and not just its methods.
+  claim every spectator in @audience {
+    spectator.has_left() or spectator.looks_sat_through() == @readings.size
+  }
+  claim @audience.count(spectator => spectator.has_left()) == (@readings.last()?.walkouts else 0)
   // The wheel starts from rest, so the first run of six ticks can't get past the first frame.
   claim @ticks >= 0 and @lag_ms <= longest_lag_ms
   claim if @ticks <= 6 {
@@ -156,12 +162,16 @@ fn Show.tick(edit self, is_pedaling: Bool) {
   if @ticks % ticks_per_look != 0 or @reel.has_run_out { return }
 
   show_to(edit @audience, @sight())
-  walkouts = @audience.size - @seated_count()
+  walkouts = @audience.count(spectator => spectator.has_left())
   @readings.push(Reading { position: @reel.position(), speed: @bicycle.speed, walkouts })
 }
 
 fn show_to(edit audience: List<Spectator>, sight: Sight) {
   proved require every spectator in audience { spectator.last_scene <= sight.scene }
+  claim have_looked(old audience, audience, sight)
+  claim every seat, spectator in old audience {
+    spectator.has_left() or audience[seat].looks_sat_through() == spectator.looks_sat_through() + 1
+  }
 
   for edit spectator in audience { spectator.watch(sight) }
 }

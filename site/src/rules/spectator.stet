@@ -47,6 +47,11 @@ spec fn goodwill_after(tastes: Tastes, seen: [Sight]) -> Int {
   min(before + tastes.judge(latest).goodwill, tastes.temper.patience)
 }
 
+// How many looks they've been in their seat for, awake or asleep.
+pub spec fn Spectator.looks_sat_through(self) -> Int {
+  @seen.size + nap_length * @naps.size - @nap_left
+}
+
 pub fn Spectator.new(tastes: Tastes) -> Spectator {
   claim not result.has_left() and result.seen.is_empty() and result.last_scene == 0
   claim result.tastes == tastes and result.naps.is_empty() and not result.is_asleep()
@@ -94,6 +99,7 @@ pub fn Spectator.watch(edit self, sight: Sight) {
   claim if old @is_asleep() and not old @has_left() { @nap_left == old @nap_left - 1 }
 
   claim @tastes == old @tastes
+  claim old @has_left() or @looks_sat_through() == old @looks_sat_through() + 1
 
   if @has_left() { return }
   @last_scene = sight.scene
