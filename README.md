@@ -11,17 +11,6 @@ It's written in Stet, whose pages are experimental. It has been tried only in Ch
     stet prove
     stet release        # writes the site to site/dist
 
-## Open questions
-
-The spec doesn't settle these, so they're the owner's to decide.
-
-- **Should a slow browser count against the rider?** If it can't paint every frame in time, the whole
-  show slows, and the audience judges the wheel's speed by the show's own clock. The alternative is to
-  judge the frames that reach the screen in a real second, which could make a chase impossible.
-- **Must every epic let the rider keep everyone?** The tests' planning rider keeps all twelve in every
-  short and feature, but loses someone in about a tenth of the epics. For some 65 of those, such as
-  No. 28, no ride that keeps them all is known. The studio could leave such plots out.
-
 ## How to play
 
 - **Hold Space, or the big button, to pedal.** Let go, and the flywheel coasts. Escape pauses, and so
@@ -73,6 +62,9 @@ says that the page can't panic: its indexes and sums are checked at run time whe
   frames of a chase back from the screen, and a speech, a sunset and a kiss from the strip. How the
   figures move has only been looked at.
 
+**A slow browser never counts against the rider.** The whole show slows, and the audience judges the
+wheel's speed by the show's own clock, which is the one that the proofs above and below go by.
+
 **A spectator's decision to leave comes from their tastes, and the speed and brightness that they saw.**
 - Proved: five times in each second of the show, everyone who's seated and awake gets a sight: the
   scene in the gate, whether it's on its title card, the wheel's speed and the lamp's brightness.
@@ -121,12 +113,12 @@ tie goes to the one seen first. If no fault lasted five looks, a leaver blames t
 
 **A review never praises a scene that it also complains of, walks out of, or reports a nap in.**
 A nap and a complaint may be about the same scene. A slip or a nap that the review doesn't mention
-doesn't cost a scene its praise.
+doesn't cost a scene its praise. Each kind of enjoyment in a scene is weighed separately.
 - Proved: no review has another kind of remark about the scene that it praises.
 - Proved: a review praises one scene at most, and it's the one that pleased its writer most among
-  those that it doesn't otherwise mention. Each kind of enjoyment in a scene is weighed separately, by
-  how strong it was and how long it lasted, and counts once it adds up to five looks, which is a
-  second. There's no praise only if none of those scenes has one that counts.
+  those that it doesn't otherwise mention. A kind of enjoyment is weighed by how strong it was and how
+  long it lasted, and counts once it adds up to five looks, which is a second. There's no praise only
+  if none of those scenes has one that counts.
 - Proved: a review tells of its writer's first nap, if they took one. It tells of the worst fault
   that counts, if there is one, weighed in the same way.
 - Only tested: that a tie for the praise or the fault goes to the one seen first, and the wording and
@@ -150,6 +142,9 @@ someone who found no fault gives five. The steps in between are only tested.
   lamp moves toward the glow for the wheel's speed, which is none at rest and never less for a faster
   wheel.
 - Only tested: how fast any of that happens, and how bright each speed is.
+
+**No film is promised to let the rider keep everyone.** The studio doesn't leave out a plot for being
+hard.
 
 The rest is only tested: the films' plots, the controls, the layout and the saved scores. One test
 makes all 29,997 films. On films 1 to 3, simulated riders check that one who plans their rests can keep
