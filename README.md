@@ -18,9 +18,9 @@ It's written in Stet, whose pages are experimental. It has been tried only in Ch
 - **Keep the dot in the band.** The strip previews the film, with each scene's best speeds under its
   pictures. A chase wants 22 to 27 frames a second, and a sunset 5 to 10. A scene opens on a title
   card, where any speed of 2 or more will do.
-- **Watch the dot's color.** It's green in the band and red outside it, or white on a title card. Below
-  2 frames a second it's red, on a card too. Past the card and in the band, it's amber if the lamp is
-  too dim for anyone who's seated and awake, and the Lamp gauge then says "dim".
+- **Watch the dot's color.** It's green in the band. Outside the band, it's white on a title card and
+  red after that. Below 2 frames a second it's red, on a card too. Past the card and in the band, it's
+  amber if the lamp is too dim for anyone who's seated and awake, and the Lamp gauge then says "dim".
 - **Coast for as long as you dare.** Legs recover faster the longer they're still, and not at all
   between quick taps. If they run out you get a cramp, and can't pedal for about three seconds.
 - **Know your audience.** The guest list says who forgives a slow scene, who laughs at a fast one and
@@ -88,6 +88,7 @@ the audience.**
 - Proved: pausing, letting go of the pedal and pressing it again leave the show just as it was, and so
   does the loop while the show is paused. The proof of a press stops where it wakes the sound.
 - Only tested: that Escape, the Pause button and hiding the tab do nothing to the show but pause it.
+  No test covers a window that only loses the focus, which shares its code with a hidden tab.
 
 **A review never mentions a scene that played after its writer left.**
 - Proved: someone who leaves keeps the scene that was then playing as their last, and never changes

@@ -16,9 +16,9 @@ const chart_top = 72.0
 const chart_bottom = 170.0
 const margin = 14.0
 
-// On a small strip, the labels grow while the film runs, to keep 9 CSS pixels and a little to
-// spare.
 const usual_label_size = 12.0
+
+// While the film runs, a label needs 9 CSS pixels. The half is for the canvas's rounded size.
 const fewest_label_pixels = 9.5
 
 // Close up, the gate stands still at this share of the width, and the film runs past it.
