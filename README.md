@@ -29,10 +29,47 @@ It's written in Stet, whose pages are experimental. It has been tried only in Ch
 - **Read the reviews.** Anyone who walks out gives one star. The rest give two to five, by how much
   of what they saw they could find no fault with. A review tells of its writer's first nap, of the
   worst fault that they saw for a second or more, and of where they left if they did. It praises the
-  scene that pleased them most, among those that it doesn't otherwise mention.
+  scene that pleased them most, among those that it doesn't otherwise mention. No sentence of praise
+  or fault is in one paper twice, though two writers may tell of a nap or of leaving in the same words.
+- **Count the walkouts.** A red mark on the strip says how many had left by then. It moves up to clear
+  the dot, and where two would touch, the later one stands for both.
 
 There are 9,999 films at each of three lengths. The address names the film, so a friend can ride the
 same one. The browser keeps your best total for each length, and whether the piano is muted.
+
+## A festival
+
+A festival is up to five nights, where the reviews fill the benches. There are 9,999, and an address
+such as `?film=7&length=festival` names one. Film numbers count on from 9999 to 1.
+
+| Night of festival N | 1 | 2 | 3 | 4 | 5 |
+|-|-|-|-|-|-|
+| Film | short N | short N+1 | feature N+2 | feature N+3 | epic N+4 |
+| Legs | 100% | 90% | 80% | 75% | 70% |
+
+- **Legs** start at the night's limit, which the gauge marks, and never recover past it. Any cramp takes
+  10 points off the next night's limit, and no later one's. A cramp still ends at 25% on the gauge.
+- **Who comes.** The villagers queue in the guest list's order, going round from the Nth, and the first
+  six come on night 1. Someone who gives one star never comes back. Two stars keep them home for one
+  night, and three or more bring them tomorrow. Each five-star review also brings the next in the queue.
+- **Someone who's away** has an empty bench, and the guest list says why. They aren't a walkout, write
+  nothing, and don't count in the Audience gauge.
+- **The paper** scores a night out of five stars for each who came, and its headline goes by their
+  average. It names who's new tomorrow, who's staying home, and all who have gone for good so far.
+  Night 5 has no tomorrow, so its paper names only those who have gone.
+- **The end** comes after night 5, or once nobody is due tomorrow, even if some are only staying home.
+  The last paper lists the nights, and Start over then begins that festival afresh. The browser keeps
+  the best total of an ended festival, apart from the three other bests.
+- **A night counts the moment that its show ends.** Until then, starting over, reloading or choosing
+  something else only abandons that attempt.
+- **The browser keeps one festival,** the last in which you finished a night. If it hasn't ended, its
+  address or the Festival button opens its next night, even from another festival. Otherwise they open
+  night 1, the button using the current number. The button leaves that night alone if it's already on.
+  During a festival, the current number is the festival's, and not its film's.
+- **If two tabs have the same night,** the first to finish it counts. The other drops its attempt, and
+  opens what that festival's address now would.
+
+## Small windows
 
 The stage, the strip and the pedal all fit in a window that's at least 320 by 500 upright, or 560 by
 300 sideways. In any such window, the film's title and the opening notice can be read before the first
