@@ -67,7 +67,7 @@ test "there's no praise from someone who only enjoyed the scene that they left" 
   expect letter(audience[rosa], rosa)
     == (
       1,
-      "I blinked, and missed half of the pie fight in the high street. "
+      "The pie fight in the high street was over so fast that we were barely introduced. "
         + "I walked out during the chase by the windmill.",
     )
 }
@@ -77,15 +77,15 @@ test "praise passes from the scene of a walkout to the next best" {
   expect letter(audience[rosa], rosa)
     == (
       1,
-      "Whoever sped up the speech at the station is a comic genius. "
-        + "I blinked, and missed half of the pie fight in the high street. "
+      "I wept with laughter as the speech at the station flew past. "
+        + "The pie fight in the high street was over so fast that we were barely introduced. "
         + "I walked out during the chase by the windmill.",
     )
   expect letter(audience[lin], lin)
     == (
       1,
-      "I agreed with every word of the speech at the station. "
-        + "What was the hurry in the pie fight in the high street? I left.",
+      "I would prescribe the speech at the station to anyone in low spirits. "
+        + "It can't be healthy to hurry through the pie fight in the high street like that. I left.",
     )
 }
 
@@ -148,7 +148,7 @@ test "a leaver blames the scene that they left if it cost most, and the earlier 
   expect letter(audience[mimi], mimi)
     == (
       1,
-      "The speech at the station was so fast that it might have been an auction. "
+      "I got dizzy, because the speech at the station was much too fast. "
         + "I fetched my coat during the pie fight in the high street.",
     )
 }
@@ -157,7 +157,7 @@ test "a leaver blames the worse of two faults in the scene that they left, and n
   writer = play_spells(1, :short, [2s]).audience[lin]
   expect cost(writer, 0, :too_slow) == 260 and cost(writer, 0, :stalled) == 24
   expect letter(writer, lin)
-    == (1, "The speech at the station was so slow that I aged between the words. I left.")
+    == (1, "The speech at the station was so slow that I wanted to take its pulse. I left.")
 }
 
 test "a leaver doesn't praise the speech that cost them most" {
@@ -255,10 +255,10 @@ test "every sentence names its own scene once, and can't be read as naming anoth
 
 test "a complaint or a walkout says what was wrong, and not some other fault" {
   (fault, telltales) = each(
-    (Impression.too_fast, ["so fast", "hurry", "blinked"]),
-    (Impression.too_slow, ["so slow", "dragged", "cheese"]),
-    (Impression.too_dark, ["as dark as", "too dim", "hardly see"]),
-    (Impression.stalled, ["stopped dead", "halt", "to move"]),
+    (Impression.too_fast, ["so fast", "too fast", "hurry", "blinked"]),
+    (Impression.too_slow, ["so slow", "too slow", "dragged", "cheese"]),
+    (Impression.too_dark, ["as dark as", "too dark", "too dim", "hardly see"]),
+    (Impression.stalled, ["stopped dead", "halt", "to move", "stuck"]),
   )
   scene = Scene { kind: each(Kind.all), place: :pier, start: 0, end: 1 }
   for seat in 0..villagers.size {
@@ -268,4 +268,45 @@ test "a complaint or a walkout says what was wrong, and not some other fault" {
 
     expect not telltales.any(words => sentence(:departure, scene, seat).contains(words))
   }
+}
+
+// A review has one praise and one fault at most, so a repeat would take two seats.
+test "no two seats share a sentence of praise or fault, whatever they say of whichever scene" {
+  points = [Point.praise(:tickled), Point.praise(:pleased)]
+    + Impression.all.filter(it => it.is_complaint()).map(it => Point.complaint(it))
+  var written = Set<Text>()
+  for kind in Kind.all {
+    for place in Place.all {
+      scene = Scene { kind, place, start: 0, end: 1 }
+      for seat in 0..villagers.size {
+        for point in points { written.add(sentence(point, scene, seat)) }
+
+        // The other remarks of praise and fault use those same sentences.
+        expect sentence(:praise(:delighted), scene, seat)
+          == sentence(:praise(:pleased), scene, seat)
+        for fault in Impression.all.filter(it => it.is_complaint()) {
+          expect sentence(:walkout(fault), scene, seat)
+            == "{sentence(:complaint(fault), scene, seat)} {exit(seat)}."
+        }
+      }
+    }
+  }
+
+  expect written.size == 30 * 12 * 6
+}
+
+test "ten letters call a hurried speech too fast in ten ways, and each says where its writer left" {
+  show = play_spells(1, :short, [4s])
+  var complaints = List<Text>()
+  for seat, writer in show.audience {
+    (stars, words) = letter(writer, seat)
+    expect stars == 1
+    if review_by(writer).remarks.has(Remark { scene: 0, point: :complaint(:too_fast) }) {
+      left = " {exit(seat)} during {show.reel.film.scenes[writer.last_scene].name()}."
+      expect words.ends_with(left)
+      complaints.push(words.replace(left, ""))
+    }
+  }
+
+  expect complaints.size == 10 and Set.of(complaints).size == 10
 }
