@@ -286,9 +286,10 @@ test "the prickly colonel's bench empties while the saintly vicar is still on hi
   expect color_in(tab, "#stage", 470, 372).a == 0
   expect color_in(tab, "#stage", 710, 372) == solid(85, 82, 122)
 
-  // The screen is dark, and the strip marks the place where people left.
+  // The screen is dark, and the strip marks the place where people left, just above the dot.
   expect color_in(tab, "#stage", 719, 170) == solid(35, 36, 63)
-  expect color_in(tab, "#strip", 294, level(0)) == solid(201, 64, 47)
+  expect color_in(tab, "#strip", 294, level(0) - 17) == solid(201, 64, 47)
+  expect dot(tab) == red
 
   // The vicar has 56 left of 380, so only the start of his bar is filled, in red.
   expect color_in(tab, "#stage", 691, 416).r > 200

@@ -16,6 +16,12 @@ const chart_top = 72.0
 const chart_bottom = 170.0
 const margin = 14.0
 
+const dot_radius = 8.5
+const mark_radius = 7.5
+
+// This much is kept clear between a walkout's mark and another, or the dot.
+const mark_gap = 1.0
+
 const usual_label_size = 12.0
 
 // While the film runs, a label needs 9 CSS pixels. The half is for the canvas's rounded size.
@@ -70,9 +76,10 @@ pub fn paint_strip(pen: Pen, show: Show, zoom: F64) {
     paint_band(pen, ruler, scene, label_size)
   }
 
-  paint_trace(pen, ruler, show)
-  paint_gate(pen, ruler.x(show.reel.position()), show)
-  paint_walkouts(pen, ruler, show)
+  dot = (ruler.x(show.reel.position()), y_of(show.bicycle.speed))
+  paint_trace(pen, ruler, show.readings, dot)
+  paint_gate(pen, dot, signal_of(show))
+  for mark in marks_for(ruler, show.readings, dot) { paint_mark(pen, mark) }
 }
 
 fn paint_sprockets(pen: Pen, ruler: Ruler) {
@@ -123,32 +130,51 @@ fn paint_band(pen: Pen, ruler: Ruler, scene: Scene, label_size: F64) {
   pen.write(color_of(kind), font, label, ((action + right) / 2, y), room: room)
 }
 
-fn paint_trace(pen: Pen, ruler: Ruler, show: Show) {
-  var points = show.readings.map(reading => ruler.point(reading))
-  points.push((ruler.x(show.reel.position()), y_of(show.bicycle.speed)))
+fn paint_trace(pen: Pen, ruler: Ruler, readings: [Reading], dot: Point) {
+  var points = readings.map(reading => ruler.point(reading))
+  points.push(dot)
   pen.line("#171a33", 4.5, points)
   pen.line("#ffffff", 2, points)
 }
 
 // A red mark on the line shows where someone left, and how many had left by then.
-fn paint_walkouts(pen: Pen, ruler: Ruler, show: Show) {
-  var walkouts = 0
-  for reading in show.readings {
-    if reading.walkouts > walkouts {
-      spot = ruler.point(reading)
-      pen.disc("#c9402f", spot, 7.5)
-      pen.write("#ffffff", "bold 10px {sans}", "{reading.walkouts}", (spot.0, spot.1 + 0.5))
-    }
+data Mark { spot: Point, walkouts: Int }
 
-    walkouts = reading.walkouts
+// The latest comes first. Its count takes in the earlier ones, so it stands for any that it
+// touches.
+fn marks_for(ruler: Ruler, readings: [Reading], dot: Point) -> List<Mark> {
+  var marks = List<Mark>()
+  for i, reading in reverse readings {
+    if reading.walkouts == (readings[..i].last()?.walkouts else 0) { continue }
+    spot = clear_of(dot, ruler.point(reading))
+    if marks.all(later => distance(later.spot, spot) >= 2 * mark_radius + mark_gap) {
+      marks.push(Mark { spot, walkouts: reading.walkouts })
+    }
   }
+
+  marks
 }
 
-fn paint_gate(pen: Pen, x: F64, show: Show) {
-  dot = (x, y_of(show.bicycle.speed))
-  pen.line("#f0b455", 2, [(x, 0), (x, strip_height)])
-  pen.disc("#0c0e1f", dot, 8.5)
-  pen.disc(dot_color(signal_of(show)), dot, 6)
+// A mark that would touch the dot goes straight up, so it keeps its place in the film.
+fn clear_of(dot: Point, spot: Point) -> Point {
+  room = dot_radius + mark_radius + mark_gap
+  if distance(dot, spot) >= room { return spot }
+  across = dot.0 - spot.0
+  (spot.0, dot.1 - (room * room - across * across).sqrt())
+}
+
+fn distance(a: Point, b: Point) -> F64 { (a.0 - b.0).hypot(a.1 - b.1) }
+
+fn paint_mark(pen: Pen, mark: Mark) {
+  (x, y) = mark.spot
+  pen.disc("#c9402f", mark.spot, mark_radius)
+  pen.write("#ffffff", "bold 10px {sans}", "{mark.walkouts}", (x, y + 0.5))
+}
+
+fn paint_gate(pen: Pen, dot: Point, signal: Signal) {
+  pen.line("#f0b455", 2, [(dot.0, 0), (dot.0, strip_height)])
+  pen.disc("#0c0e1f", dot, dot_radius)
+  pen.disc(dot_color(signal), dot, 6)
 }
 
 table dot_color(signal: Signal) -> Str {
