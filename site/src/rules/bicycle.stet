@@ -10,6 +10,9 @@ pub type Speed = Int where 0 <= it <= top_speed
 
 pub type Percent = Int where 0 <= it <= 100
 
+// The most that the legs can have in a show. Below 25%, a cramp would never end.
+pub type LegLimit = Int where 25 <= it <= 100
+
 const fresh_legs = 100_000
 
 // These are for one tick.
@@ -33,24 +36,35 @@ pub type Bicycle {
   pub readonly speed: Speed = 0,
   pub readonly brightness: Percent = 0,
   pub readonly has_cramp: Bool = false,
+  pub readonly has_had_cramp: Bool = false,
   pub readonly is_pushing: Bool = false,
-  energy: Int = fresh_legs,
+  pub readonly limit: LegLimit,
+  energy: Int,
   ticks_still: Int = 0,
 }
-  claim 0 <= @energy <= fresh_legs
+  // The legs never exceed their limit, and no method moves that.
+  claim 0 <= @energy and @energy * 100 <= @limit * fresh_legs
+  claim every method { @limit == old @limit }
   claim 0 <= @ticks_still <= ticks_to_relax
   claim @has_cramp or @energy > 0
 
-pub fn Bicycle.new() -> Bicycle {
-  claim result.speed == 0
+pub fn Bicycle.new(limit: LegLimit = 100) -> Bicycle {
+  claim result.speed == 0 and not result.has_had_cramp
+  claim result.limit == limit and result.legs() == limit
 
-  Bicycle {}
+  Bicycle { limit, energy: energy_at(limit) }
 }
 
-pub fn Bicycle.legs(self) -> Percent { @energy * 100 / fresh_legs }
+fn energy_at(legs: Percent) -> Int { legs * fresh_legs / 100 }
+
+pub fn Bicycle.legs(self) -> Percent {
+  claim result <= @limit
+
+  @energy * 100 / fresh_legs
+}
 
 pub fn Bicycle.is_recovering(self) -> Bool {
-  @ticks_still > ticks_to_settle and @energy < fresh_legs
+  @ticks_still > ticks_to_settle and @energy < energy_at(@limit)
 }
 
 pub fn Bicycle.tick(edit self, is_pedaling: Bool) {
@@ -66,6 +80,7 @@ pub fn Bicycle.tick(edit self, is_pedaling: Bool) {
 
   // A cramp comes just when the legs run out, and lasts until they're a quarter restored.
   claim @has_cramp == if old @has_cramp { @energy * 4 < fresh_legs } else { @energy == 0 }
+  claim @has_had_cramp == (old @has_had_cramp or @has_cramp)
 
   // The lamp follows the wheel, by one percent in each tick.
   claim (@brightness - old @brightness).abs() <= 1
@@ -89,10 +104,11 @@ pub fn Bicycle.tick(edit self, is_pedaling: Bool) {
     @energy = max(@energy - effort, 0)
   } else {
     @ticks_still = min(@ticks_still + 1, ticks_to_relax)
-    @energy = min(@energy + max(@ticks_still - ticks_to_settle, 0), fresh_legs)
+    @energy = min(@energy + max(@ticks_still - ticks_to_settle, 0), energy_at(@limit))
   }
 
   @has_cramp = @energy == 0 or (@has_cramp and @energy < cramp_ends_at)
+  if @has_cramp { @has_had_cramp = true }
 }
 
 fn push_from(energy: Int) -> Int {

@@ -44,6 +44,36 @@ test "a rider who never rests gets a cramp, which passes even if the button is s
   expect bicycle.is_pushing
 }
 
+test "with a limit of 60%, a cramp comes after 7.5 seconds, and ends at 25% on the gauge" {
+  var bicycle = Bicycle(limit: 60)
+  expect bicycle.legs() == 60
+  ride(edit bicycle, 749, true)
+  expect not bicycle.has_had_cramp
+  bicycle.tick(true)
+  expect bicycle.has_cramp
+
+  while bicycle.has_cramp {
+    expect bicycle.legs() < 25
+    bicycle.tick(true)
+  }
+
+  expect bicycle.legs() == 25 and bicycle.has_had_cramp
+}
+
+test "a long rest brings the legs back to their limit, and no further" {
+  var bicycle = Bicycle(limit: 60)
+  ride(edit bicycle, each(0, 300, 750), true)
+  ride(edit bicycle, 3000, false)
+  expect bicycle.legs() == 60 and not bicycle.is_recovering()
+}
+
+test "legs at a limit of 60% push just as fresh ones do that have tired to 60%" {
+  var limited = Bicycle(limit: 60), tired = Bicycle { ..Bicycle(), energy: 60_000 }
+  ride(edit limited, 200, true)
+  ride(edit tired, 200, true)
+  expect limited.speed == tired.speed and limited.legs() == 44
+}
+
 expect glow_at(0) == 0
 expect glow_at(11 * fps) == 75
 expect glow_at(22 * fps) == 100
