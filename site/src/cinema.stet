@@ -5,7 +5,7 @@ import storage
 import ./rules/review { Review, review_by }
 import ./rules/show { Show }
 import ./rules/studio { FilmNumber, Length, another_number, compose, last_number }
-import ./rules/villagers { villagers }
+import ./rules/villagers { every_seat, village_tastes }
 import ./rules/wording
 import ./sound
 
@@ -29,7 +29,7 @@ pub live is_pedaling = not @holders.is_empty()
 
 pub live reviews: List<Review> = if @phase == :over { @show.audience.map(review_by) } else { [] }
 live stars = @reviews.sum(review => Int(review.stars))
-pub live headline: Text = wording.headline(@stars, @show.seated_count())
+pub live headline: Text = wording.headline(@stars, @show.seated_count(), @show.audience.size)
 pub live summary = wording.summary(@stars, @show.seated_count(), @show.audience.size)
 
 live bests = storage.slot("pedal-cinema-bests", Bests {})
@@ -38,7 +38,7 @@ pub live best_stars: Int? = @bests.value.stars.get(@length.name)
 fn number_in_address() -> FilmNumber? { FilmNumber.of(try (try router.query("film")).to_int()) }
 
 fn open_doors(film_number: FilmNumber, film_length: Length) -> Show {
-  Show(compose(film_number, film_length), villagers.map(villager => villager.tastes))
+  Show(compose(film_number, film_length), village_tastes, every_seat)
 }
 
 // Pedaling also starts the show, or goes on with it after a pause.

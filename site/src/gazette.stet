@@ -14,7 +14,7 @@ pub view Gazette() {
       <p class="summary">"“{cinema.show.reel.film.title}”: {cinema.summary}"</p>
     </header>
     <div class="letters">
-      for seat, review in cinema.reviews key seat { <Letter seat={seat} review={review}/> }
+      for i, review in cinema.reviews key i { <Letter seat={cinema.show.seats[i]} review={review}/> }
     </div>
   </section>
 }

@@ -16,14 +16,14 @@ pub view Guests() {
 
 view Guest(seat: Int) {
   live villager = villagers[seat]
-  live reaction = reaction_of(cinema.show.audience[seat])
+  live reaction = cinema.show.spectator_at(seat).map(it => reaction_of(it))
 
   <li class.gone={@reaction == :gone}>
-    <Portrait villager={@villager} face={@reaction.face}/>
+    <Portrait villager={@villager} face={@reaction?.face else :calm}/>
     <h3>
       {@villager.name}
-      if cinema.phase != :waiting {
-        <small class.unhappy={@reaction.is_unhappy()}>{@reaction.status}</small>
+      if cinema.phase != :waiting and @reaction is some(reaction) {
+        <small class.unhappy={reaction.is_unhappy()}>{reaction.status}</small>
       }
     </h3>
     <p>{wording.describe(@villager.tastes)}</p>

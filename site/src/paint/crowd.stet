@@ -2,7 +2,6 @@
 import ../rules/reaction { Reaction, face_for, reaction_of }
 import ../rules/review { stars_from }
 import ../rules/show { Show }
-import ../rules/spectator { Spectator }
 import ../rules/villagers { villagers }
 import ./layout { Layout }
 import ./pen { Pen, Point, sans, serif }
@@ -12,25 +11,30 @@ import ./people
 const walk_seconds = 3.0
 
 pub fn paint_crowd(pen: Pen, layout: Layout, show: Show, seconds: F64, seconds_gone: [F64]) {
-  for seat, spectator in show.audience {
+  for seat, villager in villagers {
     ground = layout.seat(seat)
     gaze = ((layout.screen.center().0 - ground.0) / 200).clamp(-1.0, 1.0)
-    face = if show.is_over() {
-      face_for(stars_from(spectator))
-    } else {
-      reaction_of(spectator).face
-    }
-
+    name: Str? = if layout.has_names { villager.name } else { none }
     pen.at(ground, () => {
-      paint_bench(pen, spectator, if layout.has_names { villagers[seat].name } else { none })
-      if not spectator.has_left() {
-        people.paint_seated(pen, villagers[seat], face, gaze, seconds + F64(seat))
+      if show.spectator_at(seat) is some(spectator) and not spectator.has_left() {
+        face = if show.is_over() {
+          face_for(stars_from(spectator))
+        } else {
+          reaction_of(spectator).face
+        }
+
+        paint_bench(pen, name, is_taken: true)
+        paint_patience(pen, spectator.mood())
+        people.paint_seated(pen, villager, face, gaze, seconds + F64(seat))
+      } else {
+        paint_bench(pen, name, is_taken: false)
       }
     })
   }
 
   // These come last, so that the front row doesn't hide them.
-  for seat, spectator in show.audience {
+  for i, spectator in show.audience {
+    seat = show.seats[i]
     pen.at(layout.seat(seat), () => {
       if spectator.has_left() {
         paint_leaving(pen, seat, seconds_gone[seat])
@@ -52,22 +56,16 @@ fn has_the_floor(seat: Int, seconds: F64) -> Bool {
   (seconds / 2.4 + F64(seat) * 0.38).floor_mod(1) < 0.5
 }
 
-// Under each bench is a bar for the patience that's left.
-fn paint_bench(pen: Pen, spectator: Spectator, name: Str?) {
+fn paint_bench(pen: Pen, name: Str?, is_taken: Bool) {
   for x in [-24.0, 24.0] { pen.line("#4a3426", 5, [(x, -14), (x, -2)]) }
   pen.rect("#7a573d", -32, -18, 64, 7, radius: 2)
   if name is some(words) {
-    pen.write(
-      if spectator.has_left() { "#6d8580" } else { "#dfe6d8" },
-      "12px {sans}",
-      words,
-      (0, 17),
-    )
+    pen.write(if is_taken { "#dfe6d8" } else { "#6d8580" }, "12px {sans}", words, (0, 17))
   }
+}
 
-  if spectator.has_left() { return }
-
-  mood = spectator.mood()
+// Under each spectator is a bar for the patience that's left.
+fn paint_patience(pen: Pen, mood: F64) {
   color = if mood > 0.6 { "#7fd1a0" } else if mood > 0.3 { "#f0b455" } else { "#f2705f" }
   pen.rect("#0c1819", -22, 4, 44, 4, radius: 2)
   pen.rect(color, -22, 4, 44 * mood, 4, radius: 2)

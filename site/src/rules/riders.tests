@@ -2,7 +2,7 @@
 import ./bicycle { fps }
 import ./show { Show }
 import ./studio { FilmNumber, Length, compose }
-import ./villagers { villagers }
+import ./villagers { every_seat, village_tastes }
 
 pub type Rider =
   // Never touches the pedals.
@@ -20,7 +20,7 @@ pub type Rider =
 const decision_ms = 150
 
 pub fn opening_night(number: FilmNumber, length: Length) -> Show {
-  Show(compose(number, length), villagers.map(villager => villager.tastes))
+  Show(compose(number, length), village_tastes, every_seat)
 }
 
 pub fn play(number: FilmNumber, length: Length, rider: Rider) -> Show {

@@ -1,5 +1,5 @@
 // One showing of a film, from the first turn of the pedals until the film or the audience runs out.
-import ./bicycle { Bicycle, Speed, ticks_per_second }
+import ./bicycle { Bicycle, LegLimit, Speed, ticks_per_second }
 import ./film { Film }
 import ./reel { Reel }
 import ./spectator { Spectator }
@@ -19,11 +19,18 @@ pub data Reading { position: F64, speed: Speed, walkouts: Int }
 pub type Show {
   pub readonly reel: Reel,
   pub readonly audience: List<Spectator>,
-  pub readonly bicycle: Bicycle = Bicycle(),
+  // This says where each of the audience sits. Someone who's away has no part in a show.
+  pub readonly seats: List<Int>,
+  pub readonly bicycle: Bicycle,
   pub readonly readings: List<Reading> = [],
   ticks: Int = 0,
   lag_ms: Int = 0,
 }
+  // Nobody joins the audience or changes seats, and the legs keep the limit that they began with.
+  claim @seats.size == @audience.size
+  claim every method {
+    identical(@seats, old @seats) and @bicycle.limit == old @bicycle.limit
+  }
   // Nobody has been there for a scene that hasn't played yet.
   claim every spectator in @audience { spectator.last_scene <= @reel.scene_index }
   // Nobody comes back. Whoever is seated has been there for every look so far, and as many are gone
@@ -54,16 +61,28 @@ pub type Show {
     }
   }
 
-pub fn Show.new(take film: Film, tastes: [Tastes]) -> Show {
+// `tastes` has the whole village's, by seat, and `seats` says who has come.
+pub fn Show.new(take film: Film, tastes: [Tastes], seats: [Int], limit: LegLimit = 100) -> Show {
+  require seats.all(seat => 0 <= seat < tastes.size)
   claim result.reel.frame == 0 and identical(result.reel.film, film) and not result.has_begun()
 
+  claim result.bicycle.limit == limit and result.bicycle.legs() == limit
+
   // Everyone arrives with their own tastes, awake, and having seen nothing.
-  claim result.audience.size == tastes.size
-  claim every seat, spectator in result.audience {
-    spectator.tastes == tastes[seat] and spectator.seen.is_empty() and not spectator.is_asleep()
+  claim result.seats == seats
+  claim every i, spectator in result.audience {
+    spectator.tastes == tastes[seats[i]] and spectator.seen.is_empty() and not spectator.is_asleep()
   }
 
-  Show { reel: Reel(film), audience: tastes.map(it => Spectator(it)) }
+  audience = seats.map(seat => Spectator(tastes[seat]))
+  Show { reel: Reel(film), audience, seats, bicycle: Bicycle(limit: limit) }
+}
+
+// This is none for someone who's away, and not for someone who came and then left.
+pub fn Show.spectator_at(self, seat: Int) -> read Spectator? {
+  claim (result is none) == not @seats.has(seat)
+
+  @audience[try @seats.find(seat)]
 }
 
 pub fn Show.seated_count(self) -> Int { @audience.count(spectator => not spectator.has_left()) }

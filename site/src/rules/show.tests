@@ -1,5 +1,6 @@
 import ./riders { opening_night, play }
-import ./studio { Length }
+import ./studio { Length, compose }
+import ./villagers { village_tastes }
 
 test "a rider who plans their rests keeps the whole village, at every length" {
   show = play(each(1, 2, 3), each(Length.all), :planner)
@@ -62,4 +63,14 @@ test "a spectator watching alone makes the same decisions as in the crowd" {
 
     expect alone.has_left() == spectator.has_left()
   }
+}
+
+test "a thin audience has its own seats and tastes, and nobody who's away is a walkout" {
+  var show = Show(compose(1, :short), village_tastes, [2, 6])
+  expect show.seated_count() == 2 and show.spectator_at(0) is none
+  while not show.is_over() { show.run(10, true) }
+
+  crowd = play(1, :short, :sprinter)
+  for seat in [2, 6] { expect show.spectator_at(seat) == crowd.audience[seat] }
+  expect show.readings[0].walkouts == 0 and show.readings.last()?.walkouts == 2
 }

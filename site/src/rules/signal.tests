@@ -16,7 +16,7 @@ fn hold_until(edit show: Show, speed: Int, is_done: fn(Show) -> Bool) {
 
 // Short film No. 6 has a speech, and then a sunset whose card ends at frame 138.
 fn in_the_sunset(guest: Tastes, speed: Int) -> Show {
-  var show = Show(compose(6, :short), [guest, sunset_lover])
+  var show = Show(compose(6, :short), [guest, sunset_lover], [0, 1])
   hold_until(edit show, 14_000, it => it.reel.frame == 108)
   hold_until(edit show, speed, it => it.reel.frame == 137)
   expect signal_of(show) == :green

@@ -14,6 +14,9 @@ pub data Villager {
   is_child: Bool = false,
 }
 
+pub const every_seat: List<Int> = List.filled_by(villagers.size, seat => seat)
+pub const village_tastes: List<Tastes> = villagers.map(villager => villager.tastes)
+
 pub const villagers: List<Villager> = [
   Villager {
     name: "Col. Gruff",
