@@ -1,4 +1,5 @@
 // A festival is a run of nights, in which the reviews decide who comes and the legs wear down.
+import json { Json }
 import ./bicycle { LegLimit }
 import ./review { Stars, stars_from }
 import ./show { Show }
@@ -21,6 +22,7 @@ table plan_for(night: NightNumber) -> (Length, LegLimit) {
 
 // A finished night has the stars from each seat, which are none for someone who was away.
 pub data Night { stars: List<Stars?>, had_cramp: Bool } where stars.size == villagers.size
+pub Night is Json
 
 pub fn Night.of(show: Show) -> Night {
   // Nobody who was away has a say, and one star means just that someone walked out.
@@ -42,7 +44,12 @@ pub fn Night.total(self) -> Int { @stars.sum(it => Int(it else 0)) }
 // Where a villager stands for the next night. The first in the queue has place 1.
 pub type Standing = due | queued(place: Int) | at_home | gone
 
-pub type Festival { pub readonly number: FilmNumber, pub readonly nights: List<Night> = [] }
+pub type Festival {
+  pub readonly number: FilmNumber,
+  pub readonly nights: List<Night> = [],
+  // These were finished in earlier runs of the same festival.
+  earlier_nights: Int = 0,
+}
   claim @nights.size <= night_count
   // Whoever walks out of a finished night comes to no later one.
   claim every later in 0..@nights.size {
@@ -59,11 +66,16 @@ pub type Festival { pub readonly number: FilmNumber, pub readonly nights: List<N
       and every i, night in old @nights { @nights[i] == night }
   }
 
-pub fn Festival.new(number: FilmNumber) -> Festival {
-  claim result.number == number and result.nights.is_empty()
+pub Festival is Json
 
-  Festival { number }
+pub fn Festival.new(number: FilmNumber, earlier_nights: Int = 0) -> Festival {
+  claim result.number == number and result.nights.is_empty() and result.tally() == earlier_nights
+
+  Festival { number, earlier_nights }
 }
+
+// The nights that have been finished in this run and earlier ones. No two that count share a tally.
+pub fn Festival.tally(self) -> Int { @earlier_nights + @nights.size }
 
 pub fn Festival.total(self) -> Int { @nights.sum(night => night.total()) }
 
@@ -123,7 +135,7 @@ pub fn Festival.open_doors(self) -> Show {
 pub fn Festival.add(edit self, take night: Night) {
   require not @has_ended()
   require every_seat.all(seat => (night.stars[seat] is not none) == (@standing(seat) == :due))
-  claim @nights == old @nights + [night]
+  claim @nights == old @nights + [night] and @tally() == old @tally() + 1
 
   @nights.push(night)
 }
