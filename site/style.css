@@ -32,7 +32,7 @@ main {
 }
 
 main > * { grid-column: 1 / -1 }
-main > h1, main > .program { grid-column: auto }
+main > hgroup, main > .program { grid-column: auto }
 
 main > .switches {
   display: flex;
@@ -48,6 +48,21 @@ h1 {
   color: var(--gold);
   font-size: clamp(1.2rem, min(2.2vw, 3.6dvh), 1.6rem);
   font-style: italic;
+}
+
+/* The title and a festival's progress together are no taller than the buttons beside them. */
+hgroup { display: block }
+hgroup > * { white-space: nowrap }
+
+h1:not(:last-child) {
+  font-size: 1.2rem;
+  line-height: 1;
+}
+
+.progress {
+  color: var(--cream);
+  font-size: 0.75rem;
+  line-height: 1.1;
 }
 
 @media (width < 700px) and ((orientation: portrait) or (height >= 520px)) {

@@ -4,6 +4,7 @@ import ./dashboard { Dashboard }
 import ./gazette { Gazette }
 import ./guests { Guests }
 import ./program { Program }
+import ./rules/festival { night_count }
 import ./rules/reel { Reel }
 import ./rules/show { Show }
 import ./rules/spectator { Spectator }
@@ -25,7 +26,14 @@ view Page() {
     on.keyup={cinema.release(:key(event.key))}
     on.pointerup={sound.resume()}
   >
-    <h1>"The Pedal Cinema"</h1>
+    <hgroup>
+      <h1>"The Pedal Cinema"</h1>
+      if cinema.festival is some(festival) {
+        <p class="progress">
+          "Night {cinema.night} of {night_count} · {festival.total()} stars so far"
+        </p>
+      }
+    </hgroup>
     <Program/>
     <Switches/>
     <Theater/>

@@ -1,5 +1,6 @@
 import test_tabs { BrowserTab, css, wait }
-import ./helpers { gauge, let_it_stall, open_cinema, small_phones }
+import ./helpers { gauge, let_it_stall, open_cinema, open_festival, small_phones }
+import ./rules/ledger { Ledger, finish_night }
 
 with test_tabs
 
@@ -91,7 +92,7 @@ test "Space ends an intermission that began while the Pause button had the focus
 
 test "after any kind of pause, Space pedals unless another button still has the focus" {
   set_time_limit(120s)
-  button = each("Short", "New film", "Pause", "Sound", "Hold to pedal")
+  button = each("Short", "Festival", "New film", "Pause", "Sound", "Hold to pedal")
   tab = open_cinema()
   tab.press("space")
   tab.focus(button)
@@ -234,19 +235,36 @@ test "the stage, the strip and the pedal are all in sight at once" {
 }
 
 // These sizes are on both sides of each point where the layout changes.
+fn expect_to_fit_any_window(tab: BrowserTab, title: Str) {
+  for width in [320, 414, 500, 501, 519, 560, 665, 666, 699, 700, 819, 820, 932, 960, 1920] {
+    for height in [300, 360, 500, 519, 520, 590, 670, 700, 1080] {
+      if width < 560 and height < 500 { continue }
+      expect_to_fit(tab, width, height)
+      expect_to_read_opening(tab, title, width, height)
+      expect not tab.overflows_horizontally(css("hgroup"))
+    }
+  }
+}
+
 test "they fit a window that's 320 by 500 or more upright, or 560 by 300 or more sideways" {
   set_time_limit(8m)
 
   // No film has a longer billing or title.
   tab = open_cinema("/?film=9937&length=feature")
   tab.store(:local, "pedal-cinema-bests", `{"stars":{"feature":60}}`)
-  for width in [320, 414, 500, 501, 519, 560, 665, 666, 699, 700, 932, 1920] {
-    for height in [300, 360, 500, 519, 520, 700, 1080] {
-      if width < 560 and height < 500 { continue }
-      expect_to_fit(tab, width, height)
-      expect_to_read_opening(tab, "The Trouble with the Baker's Niece", width, height)
-    }
-  }
+  expect_to_fit_any_window(tab, "The Trouble with the Baker's Niece")
+}
+
+test "a festival fits those windows too" {
+  set_time_limit(8m)
+
+  // Night 4 has that same film, and the best and the stars so far both have three digits.
+  var kept = Ledger()
+  for _ in 0..5 { finish_night(edit kept, 1, 5) }
+  for _ in 0..3 { finish_night(edit kept, 9934, 5) }
+  tab = open_festival(9934, ledger: kept)
+  expect tab.is_visible("Tonight: The Trouble with the Baker's Niece")
+  expect_to_fit_any_window(tab, "The Trouble with the Baker's Niece")
 }
 
 test "clicking and typing at random breaks nothing" {

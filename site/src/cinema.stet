@@ -2,6 +2,8 @@
 import json { Json }
 import router
 import storage
+import ./rules/festival { Festival, Night }
+import ./rules/ledger { Ledger }
 import ./rules/review { Review, review_by }
 import ./rules/show { Show }
 import ./rules/studio { FilmNumber, Length, another_number, compose, last_number }
@@ -11,6 +13,9 @@ import ./sound
 
 pub type Phase = waiting | running | paused | over
 
+// A festival has tonight among its finished nights from the moment that the show is over.
+pub type Bill = single(Length) | festival(Festival)
+
 // Several things can hold the pedal at once, and it's down until they've all let go.
 pub type Holder = key(Text) | pointer(Int)
 
@@ -18,14 +23,19 @@ pub type Holder = key(Text) | pointer(Int)
 data Bests { stars: Map<Text, Int> = Map() }
 Bests is Json
 
-// The address names the film, so that a friend can ride the same one.
+live ledger = storage.slot("pedal-cinema-festivals", Ledger(), on.outside_change: catch_up())
+
+// The address names the film or the festival, so that a friend can ride the same one.
 pub var number: FilmNumber = number_in_address() else 1
-pub var length = Length.from_name(router.query("length") else "") else Length.short
-pub var show = open_doors(@number, @length)
+pub var bill = bill_in_address(@number)
+pub var show = open_doors(@number, @bill)
 pub var phase = Phase.waiting
 var holders = Set<Holder>()
 
 pub live is_pedaling = not @holders.is_empty()
+
+pub live festival: Festival? = if @bill is :festival(it) { it } else { none }
+pub live night = (@festival?.nights.size else 0) + if @phase == :over { 0 } else { 1 }
 
 pub live reviews: List<Review> = if @phase == :over { @show.audience.map(review_by) } else { [] }
 live stars = @reviews.sum(review => Int(review.stars))
@@ -33,12 +43,32 @@ pub live headline: Text = wording.headline(@stars, @show.seated_count(), @show.a
 pub live summary = wording.summary(@stars, @show.seated_count(), @show.audience.size)
 
 live bests = storage.slot("pedal-cinema-bests", Bests {})
-pub live best_stars: Int? = @bests.value.stars.get(@length.name)
+
+pub live best_stars: Int? = match @bill {
+  :single(length) => @bests.value.stars.get(length.name)
+  :festival(_) => @ledger.value.best_total
+}
+
+pub fn Bill.name(self) -> Text {
+  match self {
+    :single(length) => length.name
+    :festival(_) => "festival"
+  }
+}
 
 fn number_in_address() -> FilmNumber? { FilmNumber.of(try (try router.query("film")).to_int()) }
 
-fn open_doors(film_number: FilmNumber, film_length: Length) -> Show {
-  Show(compose(film_number, film_length), village_tastes, every_seat)
+fn bill_in_address(film_number: FilmNumber) -> Bill {
+  name = router.query("length") else ""
+  if name == "festival" { return :festival(@ledger.value.open(film_number)) }
+  :single(Length.from_name(name) else Length.short)
+}
+
+fn open_doors(film_number: FilmNumber, tonight: Bill) -> Show {
+  match tonight {
+    :single(length) => Show(compose(film_number, length), village_tastes, every_seat)
+    :festival(it) => it.open_doors()
+  }
 }
 
 // Pedaling also starts the show, or goes on with it after a pause.
@@ -66,29 +96,50 @@ pub fn pause() {
   if @phase == :running { @phase = :paused }
 }
 
+// In a festival, this opens the first night that hasn't been finished, or else begins it afresh.
 pub fn rewind() {
-  @show = open_doors(@number, @length)
+  if @bill is :festival(it) and (it.has_ended() or @ledger.value.is_ahead_of(it)) { reopen() }
+  @show = open_doors(@number, @bill)
   @holders = Set<Holder>()
   @phase = :waiting
   Window.focus("pedal")
 }
 
+fn reopen() { @bill = :festival(@ledger.value.open(@number)) }
+
+// A night that another tab has finished can't be ridden again here.
+fn catch_up() {
+  if @phase != :over and @bill is :festival(it) and @ledger.value.is_ahead_of(it) { rewind() }
+}
+
 pub fn choose_length(choice: Length) {
-  if choice == @length {
+  if @bill == :single(choice) {
     Window.focus("pedal")
   } else {
-    @length = choice
+    @bill = :single(choice)
+    change_reels()
+  }
+}
+
+pub fn choose_festival() {
+  choice = @ledger.value.unfinished() else @ledger.value.open(@number)
+  if @bill == :festival(choice) and @phase != :over {
+    Window.focus("pedal")
+  } else {
+    @number = choice.number
+    @bill = :festival(choice)
     change_reels()
   }
 }
 
 pub fn choose_new_film() {
   @number = another_number(@number, Random.below(last_number - 1))
+  if @bill is :festival(_) { reopen() }
   change_reels()
 }
 
 fn change_reels() {
-  router.replace("?film={@number}&length={@length.name}")
+  router.replace("?film={@number}&length={@bill.name()}")
   rewind()
 }
 
@@ -108,14 +159,26 @@ pub fn advance(elapsed_ms: Int) {
 fn bring_up_the_lights() {
   @holders = Set<Holder>()
   @phase = :over
+  if edit @bill is :festival(it) { it.add(Night.of(@show)) }
 }
 
 // Saving may run other handlers, so it's kept out of `advance`, whose calls a proof has to count.
-task keep_the_best {
+task keep_the_score {
   run while @phase == :over
 
-  (name, earned) = (@length.name, @stars)
-  @bests.change(it => it.stars[name] = max(earned, it.stars.get(name) else 0))
+  match copy @bill {
+    :single(length) => {
+      (name, earned) = (length.name, @stars)
+      @bests.change(it => it.stars[name] = max(earned, it.stars.get(name) else 0))
+    }
+    :festival(finished) => {
+      // It's refused if another tab finished this night first, and this one hadn't heard yet.
+      if not @ledger.change(it => it.count(finished)) {
+        reopen()
+        rewind()
+      }
+    }
+  }
 }
 
 // A key that's let go in another window is never reported, so leaving the window pauses the show.

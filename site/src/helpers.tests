@@ -1,4 +1,6 @@
+import json
 import test_tabs { BrowserTab, css, open_blank_tab, wait }
+import ./rules/ledger { Ledger }
 
 // A small window and 30 pictures a second keep the tests quick, and are enough for the top speed.
 pub fn open_cinema(address: Str = "/") -> BrowserTab {
@@ -8,6 +10,18 @@ pub fn open_cinema(address: Str = "/") -> BrowserTab {
   tab.set_frame_rate(30)
   tab
 }
+
+// Opens a festival in a browser that has kept this ledger.
+pub fn open_festival(number: Int, ledger: Ledger = Ledger()) -> BrowserTab {
+  tab = open_cinema()
+  tab.store(:local, "pedal-cinema-festivals", json.encode(ledger))
+  tab.visit("/?film={number}&length=festival")
+  tab
+}
+
+pub fn billing(tab: BrowserTab) -> Text { tab.texts(css(".billing"))[0] }
+
+pub fn progress(tab: BrowserTab) -> Text { tab.texts(css(".progress"))[0] }
 
 pub const small_phones: List<(Int, Int)> = [(320, 500), (375, 553), (560, 300), (667, 375)]
 

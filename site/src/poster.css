@@ -29,11 +29,13 @@ h2 {
   line-height: 1.15;
 }
 
-/* The stage's screen has the film's title, so the notice gives it only where it covers that. */
+/* The stage's screen has the title, so a single show's notice gives it only where it covers that. */
 .tonight {
   display: none;
   color: var(--gold);
 }
+
+.is-festival { display: block }
 
 @media (width < 700px) and ((orientation: portrait) or (height >= 520px)) {
   .tonight { display: block }

@@ -1,12 +1,19 @@
 // The notice over the stage, which says what to do whenever the film isn't running.
 import ./cinema
+import ./rules/festival { night_count }
 
 pub view Poster() {
   <div class="poster" role="status" class.is-empty={cinema.phase == :running}>
     match cinema.phase {
       :waiting => {
-        <h2>"You are the projector"</h2>
-        <p class="tonight">"Tonight: " <cite>{cinema.show.reel.film.title}</cite></p>
+        if cinema.festival is none {
+          <h2>"You are the projector"</h2>
+        } else {
+          <h2>"Night {cinema.night} of {night_count}, legs at {cinema.show.bicycle.limit}%"</h2>
+        }
+        <p class="tonight" class.is-festival={cinema.festival is not none}>
+          "Tonight: " <cite>{cinema.show.reel.film.title}</cite>
+        </p>
         <p>
           "Hold " <kbd>"Space"</kbd> " or the big button to pedal, and let go to coast. "
           <kbd>"Esc"</kbd> " pauses."
@@ -32,5 +39,7 @@ pub view Poster() {
 }
 
 view Encore() {
-  <button on.click={cinema.rewind()}>"Start over"</button>
+  live goes_on = cinema.phase == :over and cinema.festival is some(it) and not it.has_ended()
+
+  <button on.click={cinema.rewind()}>if @goes_on { "Next night" } else { "Start over" }</button>
 }

@@ -6,17 +6,22 @@ import ./rules/studio { Length }
 pub view Program() {
   <div class="program">
     <p class="billing">
-      "Film No. {cinema.number}"
-      if cinema.best_stars is some(stars) {
-        " · Best {cinema.length.label.lower_ascii()}: {stars} stars"
-      }
+      if cinema.festival is none { "Film" } else { "Festival" }
+      " No. {cinema.number}"
+      if cinema.best_stars is some(stars) { " · Best {cinema.bill.name()}: {stars} stars" }
     </p>
     <div class="segmented" role="group" aria-label="Length">
       for length in Length.all {
-        <button aria-pressed={length == cinema.length} on.click={cinema.choose_length(length)}>
+        <button
+          aria-pressed={cinema.bill == :single(length)}
+          on.click={cinema.choose_length(length)}
+        >
           {length.label}
         </button>
       }
+      <button aria-pressed={cinema.festival is not none} on.click={cinema.choose_festival()}>
+        "Festival"
+      </button>
     </div>
     <button on.click={cinema.choose_new_film()}><Icon name={icons.clapperboard}/>"New film"</button>
   </div>

@@ -1,9 +1,7 @@
 import test_tabs { BrowserTab, css, wait }
-import ./helpers { gauge, let_it_stall, open_cinema }
+import ./helpers { billing, gauge, let_it_stall, open_cinema }
 
 with test_tabs
-
-fn billing(tab: BrowserTab) -> Text { tab.texts(css(".billing"))[0] }
 
 fn running_order(tab: BrowserTab) -> List<Text> {
   tab.name_of(css("#strip")).split(',').list().map(name => "{name}")

@@ -52,6 +52,7 @@ pub type Festival {
 }
   claim @nights.size <= night_count
   // Whoever walks out of a finished night comes to no later one.
+  // allow(slow-guard): there are five nights at most.
   claim every later in 0..@nights.size {
     every earlier in @nights[..later] {
       every seat in 0..villagers.size {

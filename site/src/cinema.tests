@@ -1,0 +1,195 @@
+// These follow a festival from night to night, and through reloads and other tabs.
+import test_tabs { BrowserTab, css, wait }
+import ./helpers { billing, gauge, let_it_stall, open_cinema, open_festival, progress }
+import ./rules/festival { rate }
+import ./rules/ledger { finish_night }
+
+with test_tabs
+
+fn notice(tab: BrowserTab) -> List<Text> { tab.texts(css(".poster h2, .poster .tonight")) }
+
+// Night 1 of festival 2 had a cramp and five walkouts, and Pip gave three stars.
+fn after_pips_night() -> Ledger {
+  var run = Festival(2), kept = Ledger()
+  rate(edit run, [1, 1, 1, 1, 1, 3], had_cramp: true)
+  expect kept.count(run)
+  kept
+}
+
+fn expect_pips_second_night(tab: BrowserTab) {
+  expect billing(tab) == "Festival No. 2" and progress(tab) == "Night 2 of 5 · 8 stars so far"
+  expect notice(tab) == ["Night 2 of 5, legs at 80%", "Tonight: {compose(3, :short).title}"]
+  expect tab.texts(css(".gauge strong")) == ["80%", "0.0 fps", "0%", "1 of 1"]
+  expect tab.address() == "/?film=2&length=festival"
+}
+
+test "the Festival button opens night 1 of the current number, with six villagers" {
+  tab = open_cinema()
+  expect tab.count(css(".progress")) == 0
+  tab.click("Festival")
+  expect tab.texts(css(".segmented [aria-pressed=true]")) == ["Festival"]
+  expect billing(tab) == "Festival No. 1" and progress(tab) == "Night 1 of 5 · 0 stars so far"
+  expect notice(tab) == ["Night 1 of 5, legs at 100%", "Tonight: The Revenge of Doctor Pudding"]
+  expect tab.texts(css(".gauge strong")) == ["100%", "0.0 fps", "0%", "6 of 6"]
+  expect tab.address() == "/?film=1&length=festival" and tab.is_focused("Hold to pedal")
+}
+
+test "never letting go ends festival 1 on its first night, which is the best festival" {
+  set_time_limit(5m)
+  tab = open_festival(1)
+  tab.key_down("space")
+  wait(10300ms)
+  expect gauge(tab, "audience") == "1 of 6"
+  wait(200ms)
+  tab.key_up("space")
+  expect tab.count(css("article")) == 6 and progress(tab) == "Night 1 of 5 · 6 stars so far"
+  expect notice(tab) == ["Film plays to empty benches"]
+  expect tab.is_visible("Nobody stayed to the end, and the reviews add up to 6 stars out of 30.")
+  expect billing(tab) == "Festival No. 1 · Best festival: 6 stars"
+
+  tab.click("Start over")
+  expect progress(tab) == "Night 1 of 5 · 0 stars so far" and gauge(tab, "audience") == "6 of 6"
+
+  // The new run's night counts too, and so its paper stays up.
+  let_it_stall(tab)
+  expect progress(tab) == "Night 1 of 5 · 6 stars so far"
+  tab.reload()
+  expect progress(tab) == "Night 1 of 5 · 0 stars so far"
+  expect billing(tab) == "Festival No. 1 · Best festival: 6 stars"
+  tab.click("Short")
+  expect billing(tab) == "Film No. 1"
+}
+
+test "a night counts as its show ends, so a reload with the paper up opens the next" {
+  set_time_limit(20m)
+  tab = open_festival(2)
+  tab.resize(360, 700)
+  tab.set_frame_rate(50)
+  while tab.count(css("#gazette")) == 0 {
+    tab.key_down("space")
+    wait(1s)
+    tab.key_up("space")
+    wait(1s)
+  }
+
+  expect tab.is_visible("1 of 6 stayed to the end, and the reviews add up to 8 stars out of 30.")
+  expect tab.texts(css("article h3")) == [
+    "Mrs. Okoro ★☆☆☆☆", "Vicar ★☆☆☆☆", "PC Singh ★☆☆☆☆", "Odile ★☆☆☆☆", "Baker Bo ★☆☆☆☆",
+    "Pip ★★★☆☆",
+  ]
+  pips = tab.texts(css("article p"))[5]
+  expect pips.contains("The sunset at the station went too fast, even for me.")
+  expect pips.contains("The chase on the pier was the best thing I have ever seen.")
+  expect pips.ends_with("I am seven and a half.")
+  expect tab.texts(css(".poster button")) == ["Next night"]
+
+  tab.reload()
+  expect_pips_second_night(tab)
+}
+
+test "reloading, starting over or choosing something else only abandons the attempt" {
+  set_time_limit(5m)
+  tab = open_festival(2, ledger: after_pips_night())
+  expect_pips_second_night(tab)
+  tab.key_down("space")
+  wait(2s)
+  tab.key_up("space")
+  match each("reload", "start over", "single show", "another festival") {
+    "reload" => tab.reload()
+    "start over" => {
+      tab.press("escape")
+      tab.click("Start over")
+    }
+    "single show" => {
+      tab.click("Short")
+      expect tab.texts(css(".gauge strong")) == ["100%", "0.0 fps", "0%", "12 of 12"]
+      let_it_stall(tab)
+      expect billing(tab) == "Film No. 2 · Best short: 12 stars"
+      tab.click("New film")
+      tab.click("Festival")
+    }
+    else => {
+      tab.click("New film")
+      expect billing(tab).starts_with("Festival No. ") and billing(tab) != "Festival No. 2"
+      expect progress(tab) == "Night 1 of 5 · 0 stars so far"
+      tab.click("Festival")
+    }
+  }
+
+  expect_pips_second_night(tab)
+}
+
+test "the Festival button leaves its own night running" {
+  tab = open_festival(2, ledger: after_pips_night())
+  tab.key_down("space")
+  wait(500ms)
+  tab.click("Festival")
+  expect gauge(tab, "legs") != "80%" and notice(tab).is_empty()
+}
+
+// In festival 1, only Baker Bo is due on night 2. Col. Gruff, Mrs. Okoro and the Vicar are at home.
+fn before_bos_night() -> Ledger {
+  var run = Festival(1), kept = Ledger()
+  rate(edit run, [2, 2, 2, 1, 1, 3])
+  expect kept.count(run)
+  kept
+}
+
+fn expect_third_night(tab: BrowserTab) {
+  expect progress(tab) == "Night 3 of 5 · 12 stars so far"
+  expect tab.texts(css(".gauge strong")) == ["80%", "0.0 fps", "0%", "3 of 3"]
+}
+
+test "the next night opens by its button or Festival, even if the browser can't save" {
+  set_time_limit(5m)
+  tab = open_festival(1, ledger: before_bos_night())
+  tab.set_storage_full(each(false, true))
+  let_it_stall(tab)
+  expect progress(tab) == "Night 2 of 5 · 12 stars so far" and billing(tab) == "Festival No. 1"
+  tab.click(each("Next night", "Festival"))
+  expect_third_night(tab)
+
+  let_it_stall(tab)
+  expect billing(tab) == "Festival No. 1 · Best festival: 15 stars"
+  tab.click("Start over")
+  expect progress(tab) == "Night 1 of 5 · 0 stars so far"
+}
+
+test "a night that two tabs ride at once counts once, and the slower tab moves on" {
+  set_time_limit(5m)
+  first = open_festival(1, ledger: before_bos_night())
+  second = open_cinema("/?film=1&length=festival")
+  for tab in [first, second] {
+    tab.set_frame_rate(16)
+    tab.press("space")
+    wait(1s)
+  }
+
+  if each(true, false) { second.press("escape") }
+  wait(5s)
+  expect first.is_visible("Next night")
+  expect_third_night(second)
+  first.reload()
+  expect_third_night(first)
+}
+
+test "a tab that hasn't heard of a finished night can't change its result" {
+  set_time_limit(5m)
+  var kept = before_bos_night()
+  tab = open_festival(1, ledger: kept)
+  finish_night(edit kept, 1, 4)
+  tab.store(:local, "pedal-cinema-festivals", json.encode(kept), is_heard: false)
+  let_it_stall(tab)
+  expect progress(tab) == "Night 3 of 5 · 15 stars so far" and gauge(tab, "audience") == "4 of 4"
+  expect tab.stored(:local, "pedal-cinema-festivals") == json.encode(kept)
+}
+
+test "a ledger that can't be read opens night 1, and the three bests are still there" {
+  tab = open_cinema()
+  tab.store(:local, "pedal-cinema-bests", `{"stars":{"short":41}}`)
+  tab.store(:local, "pedal-cinema-festivals", `{"kept":{"number":1,"nights":[{"stars":[9]}]}}`)
+  tab.visit("/?length=festival")
+  expect progress(tab) == "Night 1 of 5 · 0 stars so far"
+  tab.click("Short")
+  expect billing(tab) == "Film No. 1 · Best short: 41 stars"
+}
