@@ -17,6 +17,7 @@
 .gauge strong { font-variant-numeric: tabular-nums }
 
 .track {
+  position: relative;
   grid-column: 1 / -1;
   height: 10px;
   overflow: hidden;
@@ -24,9 +25,17 @@
   background: var(--edge);
 }
 
-.track div {
+.fill {
   height: 100%;
   background: var(--fill, var(--cream));
+}
+
+/* This has a line at the limit, and hatches the part of the track that's out of reach. */
+.limit {
+  position: absolute;
+  inset: 0 0 0 auto;
+  border-left: 2px solid var(--cream);
+  background: repeating-linear-gradient(135deg, var(--night) 0 3px, var(--edge) 3px 6px);
 }
 
 .legs { --fill: var(--green) }

@@ -7,6 +7,7 @@ live speed = cinema.show.bicycle.speed
 live lamp = cinema.show.bicycle.brightness
 live is_dim = signal_of(cinema.show) == :amber
 live legs = cinema.show.bicycle.legs()
+live leg_limit: Int? = if cinema.festival is none { none } else { cinema.show.bicycle.limit }
 live has_cramp = cinema.show.bicycle.has_cramp
 live seated = cinema.show.seated_count()
 live seats = cinema.show.audience.size
@@ -17,6 +18,7 @@ pub view Dashboard() {
       label="Legs"
       reading={if @has_cramp { "Cramp!" } else { "{@legs}%" }}
       percent={@legs}
+      limit={@leg_limit}
       class="legs"
       class.low={@has_cramp or @legs < 25}
     />
@@ -51,11 +53,16 @@ fn read_reviews() {
   Window.scroll_to("gazette")
 }
 
-view Gauge(label: Str, reading: Str, percent: Int, ...div) {
+view Gauge(label: Str, reading: Str, percent: Int, limit: Int? = none, ...div) {
   <div class="gauge" ...>
     <span>{label}</span>
     <strong>{reading}</strong>
-    <div class="track" aria-hidden="true"><div style.width="{percent}%"></div></div>
+    <div class="track">
+      <div class="fill" style.width="{percent}%"></div>
+      if limit is some(most) {
+        <div class="limit" role="img" aria-label="Limit {most}%" style.width="{100 - most}%"></div>
+      }
+    </div>
   </div>
 }
 

@@ -39,3 +39,15 @@ p, small {
 
 .unhappy { color: var(--red) }
 .gone { opacity: 0.6 }
+
+.away {
+  background: none;
+  box-shadow: inset 0 0 0 1px var(--edge);
+}
+
+.away > :global(canvas) { opacity: 0.4 }
+
+.excuse {
+  grid-column: 2;
+  color: var(--gold);
+}

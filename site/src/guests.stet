@@ -17,8 +17,9 @@ pub view Guests() {
 view Guest(seat: Int) {
   live villager = villagers[seat]
   live reaction = cinema.show.spectator_at(seat).map(it => reaction_of(it))
+  live excuse = if cinema.festival is some(it) { wording.excuse(it.standing(seat)) } else { none }
 
-  <li class.gone={@reaction == :gone}>
+  <li class.gone={@reaction == :gone} class.away={@reaction is none}>
     <Portrait villager={@villager} face={@reaction?.face else :calm}/>
     <h3>
       {@villager.name}
@@ -27,5 +28,6 @@ view Guest(seat: Int) {
       }
     </h3>
     <p>{wording.describe(@villager.tastes)}</p>
+    if @excuse is some(words) { <p class="excuse">{words}</p> }
   </li>
 }

@@ -1,5 +1,7 @@
 import test_tabs { css, wait }
-import ./helpers { open_cinema }
+import ./helpers { gauge, open_cinema, open_festival }
+import ./rules/festival { Festival, rate }
+import ./rules/ledger { Ledger }
 
 with test_tabs
 
@@ -19,4 +21,25 @@ test "a speech at 20 frames a second makes the three brisk villagers laugh, and 
   fast = "Too fast"
   expect tab.texts(css("li small"))
     == [fast, fast, fast, fast, fast, fast, "Laughing", fast, fast, "Laughing", fast, "Laughing"]
+}
+
+test "the guest list says why each absent villager is away, and gives only the rest a mood" {
+  set_time_limit(120s)
+  var festival = Festival(1), kept = Ledger()
+  rate(edit festival, [1, 5, 2, 3, 4, 5])
+  expect kept.count(festival)
+  tab = open_festival(1, ledger: kept)
+  tab.key_down("space")
+  wait(500ms)
+  expect tab.texts(css("li.away h3"))
+    == ["Col. Gruff", "Vicar", "Farmer Ned", "Mimi", "Dr. Lin", "Rosa"]
+  expect tab.texts(css("li .excuse")) == [
+    "Walked out, and gone for good.",
+    "Staying home tonight, after giving two stars.",
+    "Not invited yet: No. 1 in the queue.",
+    "Not invited yet: No. 2 in the queue.",
+    "Not invited yet: No. 3 in the queue.",
+    "Not invited yet: No. 4 in the queue.",
+  ]
+  expect tab.count(css("li small")) == 6 and gauge(tab, "audience") == "6 of 6"
 }

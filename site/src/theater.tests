@@ -1,7 +1,7 @@
 // These read the canvases back. Most use short film No. 1, which has 919 frames: a speech, a pie
 // fight from frame 114, a chase from 274, a sunset from 494, a chase from 585 and a kiss from 805.
 import test_tabs { BrowserTab, TestColor, becomes_true, css, wait }
-import ./helpers { gauge, let_it_stall, open_cinema, ride_until, small_phones, speed_of }
+import ./helpers { gauge, let_it_stall, open_cinema, open_festival, ride_until, small_phones, speed_of }
 import ./rules/film { Kind }
 
 with test_tabs
@@ -294,6 +294,26 @@ test "the prickly colonel's bench empties while the saintly vicar is still on hi
   // The vicar has 56 left of 380, so only the start of his bar is filled, in red.
   expect color_in(tab, "#stage", 691, 416).r > 200
   expect color_in(tab, "#stage", 710, 416).r < 30
+}
+
+test "in festival 9999, the vicar is at his usual bench, and the colonel's is empty throughout" {
+  set_time_limit(120s)
+  tab = open_festival(9999)
+  for _ in 0..2 {
+    wait(1s)
+    expect color_in(tab, "#stage", 710, 372) == solid(85, 82, 122)
+
+    // The colonel has a bench, but no bar under it, and nobody on it or walking away from it.
+    expect color_in(tab, "#stage", 470, 395.5) == solid(122, 87, 61)
+    for (x, y) in [(488.0, 416.0), (470.0, 372.0), (525.0, 372.0)] {
+      expect color_in(tab, "#stage", x, y).a < 100
+    }
+
+    tab.press("space")
+  }
+
+  // The strip has no walkout's mark, on the dot or above it.
+  expect dot(tab) == red and color_in(tab, "#strip", 294, level(0) - 17).a == 0
 }
 
 // The first chase's band turns solid at frame 298, so that edge shows how far the film has run, to

@@ -1,5 +1,6 @@
 // The villagers' words. A sentence is given just the scene that it's about, so it can't name
 // another.
+import ./festival { Standing }
 import ./film { Film, Kind, Scene }
 import ./review { Point, Review }
 import ./tastes { Impression, Pace, Tastes }
@@ -198,6 +199,16 @@ pub fn describe(tastes: Tastes) -> Text {
   if tastes.is_sleepy { habits.push("Dozes easily.") }
   if tastes.temper == :prickly { habits.push("Quick to leave.") }
   "Loves {plural(tastes.favorite)}, yawns at {plural(tastes.bugbear)}. {habits.join(" ")}"
+}
+
+// Why someone isn't at tonight's show.
+pub fn excuse(standing: Standing) -> Text? {
+  match standing {
+    :due => none
+    :queued(place) => "Not invited yet: No. {place} in the queue."
+    :at_home => "Staying home tonight, after giving two stars."
+    :gone => "Walked out, and gone for good."
+  }
 }
 
 table pace_habit(pace: Pace) -> Str {
