@@ -267,9 +267,22 @@ test "a festival fits those windows too" {
   expect_to_fit_any_window(tab, "The Trouble with the Baker's Niece")
 }
 
+test "the notice that ends a festival can be read on a small phone, and pushes nothing out" {
+  set_time_limit(5m)
+  tab = open_festival(1)
+  let_it_stall(tab)
+  for (width, height) in small_phones + [(700, 520)] {
+    tab.resize(width, height)
+    wait(100ms)
+    (stage, notice) = (tab.bounding_box(css("#stage")), tab.bounding_box(css(".poster")))
+    expect notice.y + notice.height <= stage.y + stage.height
+    expect not tab.overflows_horizontally(css("html"))
+  }
+}
+
 test "clicking and typing at random breaks nothing" {
   set_time_limit(5m)
-  tab = open_cinema()
+  tab = open_cinema(each("/", "/?length=festival"))
   tab.set_frame_rate(4)
   tab.run_random_steps(30)
 }

@@ -87,9 +87,12 @@
 }
 
 @media (orientation: landscape) and (height < 520px) {
-  .dashboard { grid-template-columns: 1fr }
+  .dashboard { grid-template-columns: minmax(0, 1fr) }
 
   .big {
+    padding-inline: 8px;
+    white-space: normal;
+    line-height: 1.1;
     order: 1;
     height: clamp(48px, 100dvh - 250px, 96px);
   }

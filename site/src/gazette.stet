@@ -1,5 +1,6 @@
 // The next morning's paper, with everyone's review.
 import ./cinema
+import ./festival_news { FestivalNews }
 import ./portrait { Portrait }
 import ./rules/reaction { face_for }
 import ./rules/review { Review }
@@ -13,8 +14,11 @@ pub view Gazette() {
       <h2>{cinema.headline}</h2>
       <p class="summary">"“{cinema.show.reel.film.title}”: {cinema.summary}"</p>
     </header>
+    if cinema.festival is some(festival) { <FestivalNews festival={festival}/> }
     <div class="letters">
-      for i, review in cinema.reviews key i { <Letter seat={cinema.show.seats[i]} review={review}/> }
+      for i, review in cinema.reviews key i {
+        <Letter seat={cinema.show.seats[i]} review={review}/>
+      }
     </div>
   </section>
 }

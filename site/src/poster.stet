@@ -1,6 +1,7 @@
 // The notice over the stage, which says what to do whenever the film isn't running.
 import ./cinema
 import ./rules/festival { night_count }
+import ./rules/wording
 
 pub view Poster() {
   <div class="poster" role="status" class.is-empty={cinema.phase == :running}>
@@ -31,6 +32,7 @@ pub view Poster() {
       :over => {
         <h2>{cinema.headline}</h2>
         <p>{cinema.summary}</p>
+        if cinema.festival is some(it) and wording.ending(it) is some(words) { <p>{words}</p> }
         <Encore/>
       }
       :running => {}
@@ -41,5 +43,7 @@ pub view Poster() {
 view Encore() {
   live goes_on = cinema.phase == :over and cinema.festival is some(it) and not it.has_ended()
 
-  <button on.click={cinema.rewind()}>if @goes_on { "Next night" } else { "Start over" }</button>
+  <button on.click={cinema.rewind()}>
+    if @goes_on { "Next night" } else { "Start over" }
+  </button>
 }

@@ -1,7 +1,9 @@
 // These read the canvases back. Most use short film No. 1, which has 919 frames: a speech, a pie
 // fight from frame 114, a chase from 274, a sunset from 494, a chase from 585 and a kiss from 805.
 import test_tabs { BrowserTab, TestColor, becomes_true, css, wait }
-import ./helpers { gauge, let_it_stall, open_cinema, open_festival, ride_until, small_phones, speed_of }
+import ./helpers {
+  gauge, let_it_stall, open_cinema, open_festival, ride_until, small_phones, speed_of,
+}
 import ./rules/film { Kind }
 
 with test_tabs

@@ -1,9 +1,10 @@
 // The villagers' words. A sentence is given just the scene that it's about, so it can't name
 // another.
-import ./festival { Standing }
+import ./festival { Festival, Standing, night_count }
 import ./film { Film, Kind, Scene }
 import ./review { Point, Review }
 import ./tastes { Impression, Pace, Tastes }
+import ./villagers { villagers }
 
 // Each seat has its own way to put any praise or fault, so no paper has such a sentence twice.
 type OneForEachSeat = [Text; 12]
@@ -250,6 +251,32 @@ pub fn summary(stars: Int, seated: Int, came: Int) -> Text {
 }
 
 pub fn in_stars(count: Int) -> Text { count.with_noun("star", "stars") }
+
+// After the last night there's no tomorrow, so only those who have gone are named.
+pub fn comings_and_goings(festival: Festival) -> List<Text> {
+  gone = "Gone for good: {names(festival.seats_of(:gone))}."
+  if festival.nights.size == night_count { return [gone] }
+  [
+    "New tomorrow: {names(festival.newcomers())}.",
+    "Staying home: {names(festival.seats_of(:at_home))}.",
+    gone,
+  ]
+}
+
+fn names(seats: [Int]) -> Text {
+  if seats.is_empty() { "nobody" } else { seats.map(seat => villagers[seat].name).join(", ") }
+}
+
+pub fn ending(festival: Festival) -> Text? {
+  if not festival.has_ended() { return none }
+  why = if festival.nights.size == night_count {
+    "All five nights have played"
+  } else {
+    "Nobody is due tomorrow"
+  }
+
+  "{why}, so the festival ends with a total of {festival.total()} stars."
+}
 
 fn one_of(seat: Int, choices: [Text]) -> Text { choices[seat % choices.size] }
 

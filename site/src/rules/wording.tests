@@ -1,3 +1,4 @@
+import ./festival { rate, rate_alike }
 import ./film { Place }
 import ./review { Remark, Stars, review_by, review_of, sit_through }
 import ./riders { Rider, play, play_spells }
@@ -317,4 +318,26 @@ test "ten letters call a hurried speech too fast in ten ways, and each says wher
   }
 
   expect complaints.size == 10 and Set.of(complaints).size == 10
+}
+
+test "a paper names who's new, who's at home and all who have gone, and only the last has an ending" {
+  var festival = Festival(1)
+  rate(edit festival, [1, 5, 2, 3, 4, 5])
+  expect headline(festival.total(), 5, 6) == "Village divided over film"
+  expect comings_and_goings(festival)
+    == ["New tomorrow: Pip, Gran.", "Staying home: Vicar.", "Gone for good: Col. Gruff."]
+
+  // The vicar is due back, but he isn't new.
+  rate(edit festival, [3, 3, 1, 3, 3, 3])
+  expect comings_and_goings(festival)
+    == ["New tomorrow: nobody.", "Staying home: nobody.", "Gone for good: Col. Gruff, Odile."]
+
+  for stars in [Stars(3), 3, 2] {
+    expect ending(festival) is none
+    rate_alike(edit festival, stars)
+  }
+
+  expect comings_and_goings(festival) == ["Gone for good: Col. Gruff, Odile."]
+  expect ending(festival)
+    == "All five nights have played, so the festival ends with a total of 84 stars."
 }
