@@ -4,7 +4,7 @@ import ./dashboard { Dashboard }
 import ./gazette { Gazette }
 import ./guests { Guests }
 import ./program { Program }
-import ./rules/festival { night_count }
+import ./rules/festival { Festival, night_count }
 import ./rules/reel { Reel }
 import ./rules/show { Show }
 import ./rules/spectator { Spectator }
@@ -19,6 +19,9 @@ claim never uses cinema.advance except [theater.project]
 // Spectators arrive only with a new show, and look at the screen only in a run.
 claim never uses Spectator.new except [Show.new]
 claim never uses Spectator.watch except [Show.run]
+
+// A festival gains a night only when the loop that runs the show finds that it's over.
+claim never uses Festival.add except [cinema.advance]
 
 view Page() {
   <main

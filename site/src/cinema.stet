@@ -149,6 +149,12 @@ pub fn advance(elapsed_ms: Int) {
   claim Show.run.calls.size <= 1
   claim if old @phase != :running { identical(@show, old @show) }
 
+  // A night is added once, as its show ends.
+  claim Festival.add.calls.size <= 1
+  claim if Festival.add called {
+    old @phase == :running and @phase == :over and @show.is_over()
+  }
+
   if @phase != :running { return }
   frame = @show.reel.frame
   @show.run(elapsed_ms, @is_pedaling)

@@ -48,7 +48,7 @@ pub type Festival {
   pub readonly number: FilmNumber,
   pub readonly nights: List<Night> = [],
   // These were finished in earlier runs of the same festival.
-  earlier_nights: Int = 0,
+  earlier_nights: Size = 0,
 }
   claim @nights.size <= night_count
   // Whoever walks out of a finished night comes to no later one.
@@ -69,7 +69,7 @@ pub type Festival {
 
 pub Festival is Json
 
-pub fn Festival.new(number: FilmNumber, earlier_nights: Int = 0) -> Festival {
+pub fn Festival.new(number: FilmNumber, earlier_nights: Size = 0) -> Festival {
   claim result.number == number and result.nights.is_empty() and result.tally() == earlier_nights
 
   Festival { number, earlier_nights }

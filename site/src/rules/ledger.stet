@@ -9,7 +9,7 @@ pub type Ledger {
   pub readonly best_total: Int? = none,
   // With these, a tab can tell that its night has been finished elsewhere, even once another
   // festival has taken the place of its own.
-  tallies: Map<FilmNumber, Int> = Map(),
+  tallies: Map<FilmNumber, Size> = Map(),
 }
   claim if @kept is some(festival) { @tallies.get(festival.number) == festival.tally() }
   // A tally never goes down, so a night that has counted once can never count again.
@@ -21,7 +21,7 @@ pub Ledger is Json
 
 pub fn Ledger.new() -> Ledger { Ledger {} }
 
-fn Ledger.tally_of(self, number: FilmNumber) -> Int { @tallies.get(number) else 0 }
+fn Ledger.tally_of(self, number: FilmNumber) -> Size { @tallies.get(number) else 0 }
 
 pub fn Ledger.unfinished(self) -> Festival? {
   festival = try @kept
