@@ -1,4 +1,5 @@
 import ./review { review_by }
+import ./riders { Rider, ride_out }
 
 // `stars` are in the guest list's order, for those who are due.
 pub fn rate(edit festival: Festival, stars: [Stars], had_cramp: Bool = false) {
@@ -102,6 +103,32 @@ test "a festival goes on after an empty house, if someone is due back" {
   expect guests(festival) == "Baker Bo"
   rate(edit festival, [1])
   expect guests(festival) == "Col. Gruff, Mrs. Okoro, Vicar"
+}
+
+test "never letting go on night 1 charts six walkouts in 10.4 seconds, and ends the festival" {
+  var festival = Festival(1)
+  show = ride_out(festival.open_doors(), :sprinter)
+  expect show.readings.size == 52 and show.readings.last()?.walkouts == 6
+  festival.add(Night.of(show))
+  expect festival.has_ended() and festival.total() == 6
+}
+
+test "in a whole festival, each night counts its reviews' stars, and no leaver is seen again" {
+  var festival = Festival(each(1, 8, 9999)), leavers = Set<Int>(), total = 0
+  rider = each(Rider.planner, Rider.tapper)
+  while not festival.has_ended() {
+    show = ride_out(festival.open_doors(), rider)
+    for i, seat in show.seats {
+      expect not leavers.has(seat)
+      if show.audience[i].has_left() { leavers.add(seat) }
+      total += review_by(show.audience[i]).stars
+    }
+
+    festival.add(Night.of(show))
+  }
+
+  expect festival.total() == total
+  if rider == :planner { expect festival.nights.size == 5 } else { expect not leavers.is_empty() }
 }
 
 // The model moves people from list to list, as the ticket tells it.

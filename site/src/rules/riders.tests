@@ -24,7 +24,10 @@ pub fn opening_night(number: FilmNumber, length: Length) -> Show {
 }
 
 pub fn play(number: FilmNumber, length: Length, rider: Rider) -> Show {
-  var show = opening_night(number, length)
+  ride_out(opening_night(number, length), rider)
+}
+
+pub fn ride_out(take show: Show, rider: Rider) -> Show {
   while not show.is_over() {
     is_pedaling = rider.wants_to_pedal(show)
     for _ in 0..decision_ms / 10 { show.run(10, is_pedaling) }
