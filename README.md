@@ -2,7 +2,7 @@
 
 A one-button game on a canvas. Your bicycle drives both the reel and the lamp of a village cinema.
 Play each scene of a stick-figure film at a flattering speed, rest your legs where you can, and then
-read what twelve villagers wrote about it.
+read what twelve villagers wrote about it. Or ride a festival, where the reviews decide who comes back.
 
 It's written in Stet, whose pages are experimental. It has been tried only in Chromium.
 
@@ -181,6 +181,40 @@ someone who found no fault gives five. The steps in between are only tested.
   wheel.
 - Only tested: how fast any of that happens, and how bright each speed is.
 
+**Whoever walks out of a finished night comes to no later one, and nobody who's absent sees, judges or
+reviews any of a night.**
+- Proved: a night's record gives one star to just those who left its show, and has no stars from anyone
+  who had no seat in it. Nobody with one star is seated in a later night's show, or has stars in a later
+  night's record. A saved festival that breaks that last rule isn't read.
+- Proved: a night's show seats just those who are due, each with their own tastes. It has one spectator
+  for each of those seats, and no method adds or changes a seat.
+- Checked on every call: a night is added only to a festival that hasn't ended, and has stars from just
+  those who were due.
+- Only tested: working out who's due, apart from the walkouts, and the end and the total. Those are
+  compared with a plain model. Examples test the films, the empty benches, the guest list and the paper.
+
+**In one run of a festival, each finished night counts exactly once, and can't be ridden again to change
+its result.** The browser keeps a tally of the nights that have been finished under each number.
+- Proved: no method of a festival changes or drops a finished night. Only the loop that runs the show
+  adds one, and only as the show ends.
+- Proved: a night is saved just when it takes its festival past the saved tally, which then catches up
+  and never goes down. So a second result for that night is refused, and changes nothing that's saved.
+- Proved: a festival's number opens the kept one if it's that one and hasn't ended, and night 1
+  otherwise. Saving a night raises the best total just when it ends its festival with a higher one.
+- Only tested: that the page does add and save each night as it ends, and opens the right one after a
+  reload, a button or another tab's night.
+- A browser has no lock on its storage, so two tabs that finish within a few milliseconds could lose one
+  save. If the storage is full, a festival goes on until the page is reloaded.
+
+**The legs never exceed the night's limit.**
+- Proved: no bicycle has more than its limit, and no method of a bicycle or a show moves the limit. A
+  festival's night starts at the table's figure, less 10 just if the night before had a cramp.
+- Only tested: that a long rest does reach the limit, and the gauge's mark.
+
+**No sentence of praise or fault is in a paper twice, and no walkout mark touches another or the dot.**
+Both are only tested. The first is tried for every seat, scene, praise and fault, and the second all
+through generated rides.
+
 **No film is promised to let the rider keep everyone.** The studio doesn't leave out a plot for being
 hard.
 
@@ -192,14 +226,15 @@ nobody has listened to it.
 
 ## The code
 
-- site/src/rules/ has the game, with no vars or views. show.stet ties it together.
+- site/src/rules/ has the game, with no vars or views. show.stet ties a show together, festival.stet
+  has a run of them, and ledger.stet has what the browser keeps of festivals.
 - site/src/paint/ draws it. movie.stet paints any frame of a film, for both the screen and the strip.
 - site/src/cinema.stet has the page's state, and the files beside it are its views and its sound.
 
-The page uses Stet's look and icons. It leaves out these parts:
+The page uses Stet's look and icons, and extra/data_table for a festival's nights. It leaves out these:
 - widgets/shortcuts runs a command on a key press, and the pedal has to know when a key is let go.
 - widgets/dialog would take the focus while the player is still tapping Space, so the pause notice and
   the reviews are in the page.
-- extra/data_table is for rows to sort and filter. The guests and the reviews are cards in seat order.
+- extra/data_table isn't used for the guests or the reviews, which are cards in seat order.
 - widgets/tooltips would open over the stage in mid-ride, so the two icon buttons have plain titles,
   which tell nothing that a keyboard can't find out.
