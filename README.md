@@ -11,6 +11,12 @@ It's written in Stet, whose pages are experimental. It has been tried only in Ch
     stet prove
     stet release        # writes the site to site/dist
 
+## An open question
+
+Should someone who walks out before the scene that they came for have a P.S.? The ticket would have
+them name it with no speed, but a review never mentions a scene that played after its writer left. That
+rule is kept, so they have no P.S., even if the benches emptied and the scene never played at all.
+
 ## How to play
 
 - **Hold Space, or the big button, to pedal.** Let go, and the flywheel coasts. Escape pauses, and so
@@ -31,6 +37,12 @@ It's written in Stet, whose pages are experimental. It has been tried only in Ch
   worst fault that they saw for a second or more, and of where they left if they did. It praises the
   scene that pleased them most, among those that it doesn't otherwise mention. No sentence of praise
   or fault is in one paper twice, though two writers may tell of a nap or of leaving in the same words.
+- **Read the P.S.** Under the sign-off, it names the scene that its writer came for, which is the longest
+  in frames of the kind that they love. A tie goes to the earlier. It gives the wheel's average speed over
+  the looks that they took at that scene, awake and past its title card, with any stalls. That has one
+  decimal, and a half goes up. If they took no such look, it stops after the scene's name. Someone who
+  left before that scene began has no P.S. It's neither praise nor fault, so it may name a scene that the
+  letter has already mentioned, and two in a paper may read the same.
 - **Count the walkouts.** A red mark on the strip says how many had left by then. It moves up to clear
   the dot, and where two would touch, the later one stands for both.
 
