@@ -19,6 +19,13 @@ pub type Rider =
 // A rider decides about as often as a person can.
 const decision_ms = 150
 
+// These spells earn 31 stars in short film No. 1, which ends during the last of them.
+pub const uneven_ride: List<Duration> = [
+  2s, 1.5s, 0.5s, 1.5s, 0.5s, 1.5s, 1s, 0.5s, 0.5s, 1.5s, 0.5s, 1s, 0.5s, 0.5s,
+  0.5s, 1s, 0.5s, 0.5s, 1s, 1s, 0.5s, 0.5s, 0.5s, 1s, 1s, 1s, 0.5s, 1s,
+  1s, 6s, 2.5s, 1s, 0.5s, 1s, 1s, 1s, 0.5s, 1s, 1s, 5.5s, 0.5s, 2s,
+]
+
 pub fn opening_night(number: FilmNumber, length: Length) -> Show {
   Show(compose(number, length), village_tastes, every_seat)
 }
@@ -39,7 +46,11 @@ pub fn ride_out(take show: Show, rider: Rider) -> Show {
 // Starts out pedaling, and lets go or pedals again at the end of each spell. The last change is for
 // good, so a ride with no spells never lets go.
 pub fn play_spells(number: FilmNumber, length: Length, spells: [Duration]) -> Show {
-  var show = opening_night(number, length), is_pedaling = true
+  ride_spells(opening_night(number, length), spells)
+}
+
+pub fn ride_spells(take show: Show, spells: [Duration]) -> Show {
+  var is_pedaling = true
   for spell in spells {
     for _ in 0..spell.ms() / 10 { show.run(10, is_pedaling) }
     is_pedaling = not is_pedaling

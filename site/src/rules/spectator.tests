@@ -8,6 +8,11 @@ fn look(edit spectator: Spectator, sight: Sight, times: Int) {
   for _ in 0..times { spectator.watch(sight) }
 }
 
+// Their next look sends them to sleep, unless it livens them up.
+pub fn about_to_nod_off(tastes: Tastes) -> Spectator {
+  Spectator { ..Spectator(tastes), drowsiness: nods_off_at(tastes) }
+}
+
 test "a prickly spectator leaves at the twentieth rushed look, and a saintly one stays" {
   var prickly = Spectator(critic), saintly = Spectator(Tastes { ..critic, temper: :saintly })
   look(edit prickly, rushed, 19)

@@ -2,6 +2,7 @@
 // another.
 import ./festival { Festival, Standing, night_count }
 import ./film { Film, Kind, Scene }
+import ./postscript { Postscript }
 import ./review { Point, Review }
 import ./tastes { Impression, Pace, Tastes }
 import ./villagers { villagers }
@@ -23,6 +24,12 @@ pub fn write_out(review: Review, film: Film, seat: Int) -> Text {
 
   in_order = review.remarks.sorted_by(remark => remark.scene)
   in_order.map(remark => sentence(remark.point, film.scenes[remark.scene], seat)).join(" ")
+}
+
+pub fn write_postscript(postscript: Postscript, film: Film) -> Text {
+  opening = "P.S. I came for {film.scenes[postscript.scene].name()}"
+  tenths = postscript.tenths else return "{opening}."
+  "{opening}, and clocked it at {tenths / 10}.{tenths % 10} frames a second."
 }
 
 fn sentence(point: Point, scene: Scene, seat: Int) -> Text {

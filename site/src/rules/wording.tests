@@ -1,8 +1,10 @@
 import ./festival { rate, rate_alike }
 import ./film { Place }
+import ./postscript { look_at, postscript_by }
 import ./review { Remark, Stars, review_by, review_of, sit_through }
-import ./riders { Rider, play, play_spells }
-import ./spectator { Spectator }
+import ./riders { Rider, play, play_spells, ride_spells, uneven_ride }
+import ./show { Show }
+import ./spectator { Spectator, about_to_nod_off }
 import ./studio { Length, compose }
 import ./villagers { villagers }
 
@@ -33,7 +35,13 @@ test "the written reviews of whole shows name the scene of a walkout, and none a
 
 // These are seats.
 const gruff = 0
+const okoro = 1
 const vicar = 2
+const singh = 3
+const odile = 4
+const pip = 6
+const gran = 7
+const ned = 8
 const mimi = 9
 const lin = 10
 const rosa = 11
@@ -340,4 +348,103 @@ test "a paper names who's new, who's at home and all who have gone, and only the
   expect comings_and_goings(festival) == ["Gone for good: Col. Gruff, Odile."]
   expect ending(festival)
     == "All five nights have played, so the festival ends with a total of 84 stars."
+}
+
+fn postscript_from(writer: Spectator, film: Film) -> Text? {
+  write_postscript(try postscript_by(writer, film), film)
+}
+
+fn postscript_at(show: Show, seat: Int) -> Text? {
+  postscript_from(show.spectator_at(seat) else panic("they're away"), show.reel.film)
+}
+
+test "each P.S. has its own writer's scene, at the speed that they saw" {
+  show = play_spells(1, :short, uneven_ride)
+  expect show.reel.has_run_out and show.audience.sum(it => Int(review_by(it).stars)) == 31
+
+  // Col. Gruff walks out during the kiss, and Gran sleeps through the first look at its action.
+  expect show.audience[gruff].has_left() and show.audience[gruff].last_scene == 5
+  for (seat, scene, speed) in [
+    (lin, "the speech at the station", "15.7"),
+    (gruff, "the speech at the station", "15.7"),
+    (mimi, "the pie fight in the high street", "20.1"),
+    (ned, "the sunset by the windmill", "13.5"),
+    (singh, "the chase by the windmill", "24.3"),
+    (pip, "the chase by the windmill", "24.3"),
+    (okoro, "the kiss on the pier", "13.6"),
+    (rosa, "the kiss on the pier", "13.6"),
+    (gran, "the kiss on the pier", "13.3"),
+  ] {
+    expect postscript_at(show, seat)
+      == "P.S. I came for {scene}, and clocked it at {speed} frames a second."
+  }
+}
+
+test "Pip came for the later and longer chase of short No. 2" {
+  show = play(2, :short, :planner)
+  words = postscript_at(show, pip) else panic("there's no P.S.")
+  expect not show.audience[pip].has_left()
+  expect words.starts_with("P.S. I came for the chase on the pier, and clocked it at ")
+}
+
+test "on a festival night, Pip clocks the chase after walking out of it or of the next scene" {
+  var festival = Festival(2)
+  rate(edit festival, [1, 1, 1, 1, 1, 3], had_cramp: true)
+  doors = festival.open_doors()
+  expect doors.seats == [pip] and doors.bicycle.legs() == 80
+
+  (lets_go, left_in, speed) = each((false, Kind.pie_fight, "26.3"), (true, Kind.chase, "6.8"))
+  show = if lets_go { ride_spells(doors, [4s]) } else { ride_spells(doors, []) }
+  expect show.seated_count() == 0 and show.reel.scene().kind == left_in
+  expect postscript_at(show, pip)
+    == "P.S. I came for the chase by the windmill, and clocked it at {speed} frames a second."
+}
+
+test "a P.S. leaves out the title card, counts a stall, and always has one decimal" {
+  (first, first_looks, second, second_looks, speed) = each(
+    (10_000, 15, 10_100, 15, "10.1"),
+    (10_000, 15, 10_000, 15, "10.0"),
+    (0, 2, 8000, 38, "7.6"),
+    (0, 2, 0, 2, "0.0"),
+  )
+
+  film = compose(1, :short)
+  var writer = Spectator(villagers[odile].tastes)
+  look_at(edit writer, film, 3, speed: 20_000, looks: 6, is_card: true)
+  look_at(edit writer, film, 3, speed: first, looks: first_looks)
+  look_at(edit writer, film, 3, speed: second, looks: second_looks)
+  look_at(edit writer, film, 5, speed: 12_000, looks: 10)
+  expect not writer.has_left()
+  expect postscript_from(writer, film)
+    == "P.S. I came for the sunset by the windmill, and clocked it at {speed} frames a second."
+}
+
+test "someone who dozed right through their scene only names it" {
+  film = compose(1, :short)
+
+  // A title card makes nobody drowsier, so in a real show he'd have to nod off just before it.
+  is_on_card = each(true, false)
+  tastes = villagers[ned].tastes
+  var writer = if is_on_card { about_to_nod_off(tastes) } else { Spectator(tastes) }
+  if not is_on_card { look_at(edit writer, film, 2, speed: 15_000, looks: 15) }
+  look_at(edit writer, film, 3, speed: 15_000, looks: 6, is_card: true)
+  look_at(edit writer, film, 3, speed: 15_000, looks: 22)
+  expect writer.is_asleep() and writer.naps == [if is_on_card { 3 } else { 2 }]
+  look_at(edit writer, film, 4, speed: 25_000, looks: 40)
+  look_at(edit writer, film, 5, speed: 10_000, looks: 40)
+  expect writer.is_watching()
+  expect postscript_from(writer, film) == "P.S. I came for the sunset by the windmill."
+}
+
+test "when the benches empty in the speech, only those who came for it have a P.S." {
+  show = play(1, :short, :idler)
+  for seat in show.seats {
+    expected: Text? = if [gruff, vicar, lin].has(seat) {
+      "P.S. I came for the speech at the station."
+    } else {
+      none
+    }
+
+    expect postscript_at(show, seat) == expected
+  }
 }
