@@ -4,6 +4,7 @@ import router
 import storage
 import ./rules/festival { Festival, Night }
 import ./rules/ledger { Ledger }
+import ./rules/postscript { Postscript, postscript_by }
 import ./rules/review { Review, review_by }
 import ./rules/show { Show }
 import ./rules/studio { FilmNumber, Length, another_number, compose, last_number }
@@ -38,6 +39,13 @@ pub live festival: Festival? = if @bill is :festival(it) { it } else { none }
 pub live night = (@festival?.nights.size else 0) + if @phase == :over { 0 } else { 1 }
 
 pub live reviews: List<Review> = if @phase == :over { @show.audience.map(review_by) } else { [] }
+
+pub live postscripts: List<Postscript?> = if @phase == :over {
+  @show.audience.map(it => postscript_by(it, @show.reel.film))
+} else {
+  []
+}
+
 live stars = @reviews.sum(review => Int(review.stars))
 pub live headline: Text = wording.headline(@stars, @show.seated_count(), @show.audience.size)
 pub live summary = wording.summary(@stars, @show.seated_count(), @show.audience.size)

@@ -1,5 +1,5 @@
 // These follow a festival from night to night, and through reloads and other tabs.
-import test_tabs { BrowserTab, css, wait }
+import test_tabs { BrowserTab, becomes_true, css, wait }
 import ./helpers { billing, gauge, let_it_stall, open_cinema, open_festival, progress }
 import ./rules/festival { rate }
 import ./rules/ledger { finish_night }
@@ -117,6 +117,17 @@ test "reloading, starting over or choosing something else only abandons the atte
   }
 
   expect_pips_second_night(tab)
+}
+
+test "a festival night's letter has its own writer's P.S." {
+  set_time_limit(5m)
+  tab = open_festival(2, ledger: after_pips_night())
+  tab.resize(360, 700)
+  tab.key_down("space")
+  expect becomes_true(20s, () => tab.count(css("#gazette")) == 1)
+  expect tab.texts(css("article h3")) == ["Pip ★☆☆☆☆"]
+  expect tab.texts(css("article footer"))
+    == ["P.S. I came for the chase by the windmill, and clocked it at 26.3 frames a second."]
 }
 
 test "the Festival button leaves its own night running" {

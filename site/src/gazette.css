@@ -40,11 +40,11 @@ h2 {
 
 article {
   display: grid;
-  grid-template: auto 1fr / 56px 1fr;
+  grid-template: auto auto 1fr / 56px 1fr;
   gap: 2px 14px;
 }
 
-article > :global(canvas) { grid-row: 1 / 3 }
+article > :global(canvas) { grid-row: 1 / 4 }
 
 h3 {
   display: flex;
@@ -54,10 +54,12 @@ h3 {
   font-weight: 700;
 }
 
-article p {
+article p, article footer {
   font-size: 1rem;
   line-height: 1.4;
 }
+
+article footer { margin-top: 4px }
 
 .stars {
   color: #a8443a;

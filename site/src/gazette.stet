@@ -2,6 +2,7 @@
 import ./cinema
 import ./festival_news { FestivalNews }
 import ./portrait { Portrait }
+import ./rules/postscript { Postscript }
 import ./rules/reaction { face_for }
 import ./rules/review { Review }
 import ./rules/villagers { villagers }
@@ -17,13 +18,13 @@ pub view Gazette() {
     if cinema.festival is some(festival) { <FestivalNews festival={festival}/> }
     <div class="letters">
       for i, review in cinema.reviews key i {
-        <Letter seat={cinema.show.seats[i]} review={review}/>
+        <Letter seat={cinema.show.seats[i]} review={review} postscript={cinema.postscripts[i]}/>
       }
     </div>
   </section>
 }
 
-view Letter(seat: Int, review: Review) {
+view Letter(seat: Int, review: Review, postscript: Postscript?) {
   live villager = villagers[seat]
 
   <article>
@@ -35,5 +36,8 @@ view Letter(seat: Int, review: Review) {
       </span>
     </h3>
     <p>"{wording.write_out(review, cinema.show.reel.film, seat)} " <i>{@villager.sign_off}</i></p>
+    if postscript is some(it) {
+      <footer>{wording.write_postscript(it, cinema.show.reel.film)}</footer>
+    }
   </article>
 }

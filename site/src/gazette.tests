@@ -1,5 +1,6 @@
 import test_tabs { BrowserTab, becomes_true, css, wait }
 import ./helpers { let_it_stall, open_cinema, ride_until }
+import ./rules/riders { uneven_ride }
 import ./rules/villagers { villagers }
 
 with test_tabs
@@ -16,6 +17,12 @@ test "a show that never gets going has twelve bad reviews, all of its first scen
   expect tab.texts(css("article p"))[0]
     == "The projector stopped dead in the speech at the station. I went home. "
       + "We pedaled better in the army."
+
+  // Only three of them came for the speech, and nobody saw past its title card.
+  expect tab.texts(css("article:has(footer) h3"))
+    == ["Col. Gruff ★☆☆☆☆", "Vicar ★☆☆☆☆", "Dr. Lin ★☆☆☆☆"]
+  expect tab.texts(css("article footer"))
+    == List.filled(3, "P.S. I came for the speech at the station.")
 
   tab.click("Read the reviews")
   expect tab.is_focused(css("#gazette"))
@@ -106,10 +113,59 @@ test "each letter is beside its writer, and names no scene after the one in whic
   expect last_seen == [1, 1, 2, 1, 1, 1, 1, 2, 1, 1, 1, 2]
   (writers, letters) = (tab.texts(css("article h3")), tab.texts(css("article p")))
   expect letters.size == 12
+  with_postscripts = tab.texts(css("article"))
   for seat, letter in letters {
     expect writers[seat].starts_with(villagers[seat].name)
     expect letter.ends_with(villagers[seat].sign_off)
-    expect running_order.find_last_where(name => letter.lower_ascii().contains(name))
-      == last_seen[seat]
+    for words in [letter, with_postscripts[seat]] {
+      expect running_order.find_last_where(name => words.lower_ascii().contains(name))
+        == last_seen[seat]
+    }
   }
+}
+
+test "on a small phone, each P.S. is whole, and under its own writer's sign-off" {
+  set_time_limit(20m)
+  tab = open_cinema()
+  tab.resize(320, 500)
+
+  // With a picture for each tick, the pedal goes up and down just on the show's clock.
+  tab.set_frame_rate(100)
+  wait(1s)
+  for i, spell in uneven_ride {
+    if i % 2 == 0 { tab.key_down("space") } else { tab.key_up("space") }
+    wait(spell)
+  }
+
+  expect tab.has_text(css("#gazette .summary"), "add up to 31 stars")
+  for seat, (scene, speed) in [
+    ("the speech at the station", "15.7"),
+    ("the kiss on the pier", "13.6"),
+    ("the speech at the station", "15.7"),
+    ("the chase by the windmill", "24.3"),
+    ("the sunset by the windmill", "13.5"),
+    ("the pie fight in the high street", "20.1"),
+    ("the chase by the windmill", "24.3"),
+    ("the kiss on the pier", "13.3"),
+    ("the sunset by the windmill", "13.5"),
+    ("the pie fight in the high street", "20.1"),
+    ("the speech at the station", "15.7"),
+    ("the kiss on the pier", "13.6"),
+  ] {
+    letter = "article:nth-child({seat + 1})"
+    expect tab.texts(css("{letter} i")) == [villagers[seat].sign_off]
+    expect tab.texts(css("{letter} footer"))
+      == ["P.S. I came for {scene}, and clocked it at {speed} frames a second."]
+
+    whole = tab.bounding_box(css(letter))
+    sign_off = tab.bounding_box(css("{letter} i"))
+    postscript = tab.bounding_box(css("{letter} footer"))
+    expect postscript.y >= sign_off.y + sign_off.height
+    expect postscript.y + postscript.height <= whole.y + whole.height
+    expect postscript.x == tab.bounding_box(css("{letter} p")).x
+    expect postscript.x + postscript.width <= 320
+    expect not tab.overflows_horizontally(css("{letter} footer"))
+  }
+
+  expect not tab.overflows_horizontally(css("html"))
 }
