@@ -27,6 +27,8 @@ pub fn write_out(review: Review, film: Film, seat: Int) -> Text {
 }
 
 pub fn write_postscript(postscript: Postscript, film: Film) -> Text {
+  claim before Scene.name(named) { film.scenes.get(postscript.scene) == named }
+
   opening = "P.S. I came for {film.scenes[postscript.scene].name()}"
   tenths = postscript.tenths else return "{opening}."
   "{opening}, and clocked it at {tenths / 10}.{tenths % 10} frames a second."

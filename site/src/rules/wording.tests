@@ -448,3 +448,14 @@ test "when the benches empty in the speech, only those who came for it have a P.
     expect postscript_at(show, seat) == expected
   }
 }
+
+test "in whole shows, everyone who stayed has a P.S., and nobody's names a scene after they left" {
+  show = play(each(1, 2), each(Length.short, Length.epic), each(Rider.all))
+  for seat, writer in show.audience {
+    words = postscript_at(show, seat)
+    expect writer.has_left() or words is not none
+    for scene in show.reel.film.scenes[writer.last_scene + 1..] {
+      expect not (words else "").contains(scene.name())
+    }
+  }
+}
