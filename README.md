@@ -145,9 +145,11 @@ the audience.**
   that they did feel there, a nap that they did take, or that they left there.
 - Proved: a nap is recorded just when someone falls asleep, in the scene that's then on the screen, and
   lasts for 30 looks, which is six seconds, unless the show ends first.
-- Proved: a written review has as many sentences made for it as it has remarks, each from a remark and
-  its own scene, and looks up the name of no other scene. No two scenes of a film have both the same
-  kind and the same place.
+- Proved: above its sign-off, a written review has as many sentences made for it as it has remarks, each
+  from a remark and its own scene, and looks up the name of no other scene. No two scenes of a film have
+  both the same kind and the same place.
+- Proved: a leaver's P.S. is about their last scene or an earlier one, and a written P.S. looks up the
+  name of no scene but its own.
 - Only tested: the words themselves, and printing each review beside its writer. One test reads every
   sentence that can be written, and finds just its own scene's name in it. Another watches who leaves
   when on the page, and holds the printed letters to that.
@@ -163,7 +165,8 @@ tie goes to the one seen first. If no fault lasted five looks, a leaver blames t
 
 **A review never praises a scene that it also complains of, walks out of, or reports a nap in.**
 A nap and a complaint may be about the same scene. A slip or a nap that the review doesn't mention
-doesn't cost a scene its praise. Each kind of enjoyment in a scene is weighed separately.
+doesn't cost a scene its praise, and nor does a P.S., which isn't a remark. Each kind of enjoyment in a
+scene is weighed separately.
 - Proved: no review has another kind of remark about the scene that it praises.
 - Proved: a review praises one scene at most, and it's the one that pleased its writer most among
   those that it doesn't otherwise mention. A kind of enjoyment is weighed by how strong it was and how
@@ -173,6 +176,18 @@ doesn't cost a scene its praise. Each kind of enjoyment in a scene is weighed se
   that counts, if there is one, weighed in the same way.
 - Only tested: that a tie for the praise or the fault goes to the one seen first, and the wording and
   printing, as above.
+
+**The speed in a P.S. comes only from what its own writer saw of the scene that it names.**
+- Proved: a P.S. names the longest scene of the kind that its writer loves, and the earliest of those
+  that tie. Everyone who has such a scene writes one, unless they left before it.
+- Proved: its speed is the average of the writer's own sights of that scene past its title card, to the
+  nearest tenth, with a half going up. It has none just when there were no such sights. Rounding aside,
+  it's never faster or slower than they ever saw that scene go.
+- Only tested: the words and the digits, and printing each P.S. whole under its own writer's sign-off.
+
+**A P.S. changes no stars, no other sentence, and nothing about who comes or leaves.** This has no claim
+of its own. A P.S. is worked out once the show is over, by a function that can only read the writer and
+the film, and only the paper uses it. Tests hold the stars and the other sentences to their exact values.
 
 **During the show, the dot is never green or white while someone who's seated and awake would complain
 of what's on the screen.** Before the first push and after the end, it goes by the band and the card
