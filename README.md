@@ -90,152 +90,131 @@ window may have to be scrolled.
 
 ## The rules, and how they're kept
 
-The proofs about the page's own calls rely on Stet's model of a page, which is experimental. No proof
-says that the page can't panic: its indexes and sums are checked at run time where they aren't proved.
+A *picture* is one repaint of the stage by the browser. A *look* is what a villager takes in, five times
+a second: the scene, whether it's on its title card, the wheel's speed and the lamp's brightness. Times
+are by the show's own clock.
+
+These gaps apply to all the rules below:
+- The proofs cover what the game works out, such as which scene a letter praises. Turning that into words,
+  digits and paint is only tested, and so is putting each letter beside its writer.
+- Except where a rule says so, it's only tested that the page gives the rules the right film, villagers,
+  show and festival.
+- Proofs that something never changes don't stop the page from swapping in another whole show or festival,
+  as Start over does. Most cover any method that's added later, but not a plain function in the same file.
+- Proofs about the page itself rely on Stet's model of a page, which is experimental. None says that the
+  page can't stop with an error.
 
 **Frames pass in order, with none skipped.**
-- Proved: each run of the show moves the film on by one frame or by none. The film moves just as far
-  as the wheel drives it, and runs out only when its last frame has had its full turn.
-- Proved: only the loop that paints the stage runs the show. After each run it paints the show as it
-  stands, and waits for the browser's next picture, before it runs the show again.
-- Proved: no other method of the show that the page can call moves the film or changes the audience.
-  That doesn't cover a plain function in show.stet, or replacing the whole show, as Start over does.
-  The rule that nobody comes back, below, does cover plain functions.
-- Proved: while the film runs, each picture has one frame painted on it, which is the one in the gate.
-  The first and last frames get a picture too, and the notices before and after don't replace them.
-- Proved: a run uses all the time that it's given, up to 60 ms, unless it reaches a new frame or the
-  show's end. So a slow browser slows the show.
-- The proof stops at the call that paints a card, or the scene's own set at a given step of its action.
-  Only tested: what that puts on the canvas, that nothing else covers it, that the page has just one
-  such loop, and that the loop gives the show the time that has passed. Tests read a title card and 30
-  frames of a chase back from the screen, and a speech, a sunset and a kiss from the strip. How the
-  figures move has only been looked at.
+- Proved: the film moves just as far as the wheel drives it, one frame at a time, and ends only when its
+  last frame has had its full turn.
+- Proved: only the loop that paints the stage moves the film. It paints the current frame, and waits for
+  the browser's next picture, before it moves the film again. The first and last frames are painted too.
+- Only tested: that the page has just one such loop, that each frame looks right, and that nothing covers
+  it. Tests read a title card and 30 frames of a chase back from the screen, and a speech, a sunset and a
+  kiss from the strip. How the figures move has only been looked at.
 
-**A slow browser never counts against the rider.** The whole show slows, and the audience judges the
-wheel's speed by the show's own clock, which is the one that the proofs above and below go by.
+**A slow browser never counts against the rider.** The whole show slows, audience and all. The pedal is
+read once for each picture, though, so a tap that falls between two pictures is missed.
+- Proved: each picture moves the show on by the time that it's given, up to 60 ms, unless a new frame or
+  the show's end comes first.
+- Only tested: that the page gives it the time that has really passed.
 
 **A spectator's decision to leave comes from their tastes, and the speed and brightness that they saw.**
-- Proved: five times in each second of the show, everyone who's seated and awake gets a sight: the
-  scene in the gate, whether it's on its title card, the wheel's speed and the lamp's brightness.
-  Nothing else in a run changes a spectator, and nobody gets a sight once the last frame has gone.
-- Proved: their goodwill is always what their tastes make of the sights that they've seen, and they
-  leave just when it's gone. Nobody leaves in their sleep, or as they nod off, or over a sight that
-  they had no complaint about.
-- Proved: they complain just when the film is under 2 frames a second, or is past its title card and
-  slower, faster or darker than their tastes forgive. A complaint of "too slow", "too fast" or "too
-  dark" is true. Nobody complains of a scene that's at its best speed with the lamp at 65% or more. A
-  brighter lamp never costs goodwill, and a scene's place in the film makes no difference.
-- Only tested: the numbers in the tables of tastes and impressions, who dozes when, that the page gives
-  each villager their own tastes, and that the screen is painted as bright as the lamp.
+- Proved: everyone who's seated and awake takes each look, and nobody takes one once the film has ended.
+- Proved: their patience depends only on their tastes and their own looks, and they leave just when it
+  runs out. Nobody leaves in their sleep, as they nod off, or over a look that they found no fault with.
+- Proved: they find fault just when the film is under 2 frames a second, or is past its title card and
+  slower, faster or darker than their tastes forgive. A fault of "too slow", "too fast" or "too dark" is
+  true. Nobody faults a scene that's in its band with the lamp at 65% or more.
+- Proved: a brighter lamp never costs patience, and a scene's place in the film makes no difference.
+- Only tested: how much each villager forgives, how much patience a look costs or earns, who dozes when,
+  and that the screen is painted as bright as the lamp.
 
 **Someone who has left never comes back to that showing, and a pause changes nothing about the film or
 the audience.**
-- Proved, of all code that has a show: everyone who's seated has been there for every look so far, and
-  as many seats are empty as the last look left empty. Spectators arrive only with a new show, and get
-  a sight only in a run. Code that rewrote the record of looks too, or put back an earlier copy of the
-  whole show, would get past this.
-- Proved: pausing, letting go of the pedal and pressing it again leave the show just as it was, and so
-  does the loop while the show is paused. The proof of a press stops where it wakes the sound.
-- Only tested: that Escape, the Pause button and hiding the tab do nothing to the show but pause it.
-  No test covers a window that only loses the focus, which shares its code with a hidden tab.
+- Proved: everyone who's seated has been there for the whole show so far, and nobody joins it late.
+- Proved: nothing in the show changes while it's paused, or as it pauses and resumes. The proof leaves
+  out waking the sound as it resumes.
+- Only tested: that Escape, the Pause button and hiding the tab do pause it, and do nothing else to it.
+  No test covers a window that only loses the focus.
 
 **A review never mentions a scene that played after its writer left.**
-- Proved: someone who leaves keeps the scene that was then playing as their last, and never changes
-  again. Every remark in their review is about that scene or an earlier one, and reports something
-  that they did feel there, a nap that they did take, or that they left there.
-- Proved: a nap is recorded just when someone falls asleep, in the scene that's then on the screen, and
-  lasts for 30 looks, which is six seconds, unless the show ends first.
-- Proved: above its sign-off, a written review has as many sentences made for it as it has remarks, each
-  from a remark and its own scene, and looks up the name of no other scene. No two scenes of a film have
-  both the same kind and the same place.
-- Proved: a leaver's P.S. is about their last scene or an earlier one, and a written P.S. looks up the
-  name of no scene but its own.
-- Only tested: the words themselves, and printing each review beside its writer. One test reads every
-  sentence that can be written, and finds just its own scene's name in it. Another watches who leaves
-  when on the page, and holds the printed letters to that.
+- Proved: all that a review says, with its P.S., is about the scene that its writer left in or an earlier
+  one. No two scenes of a film have both the same kind and the same place.
+- Proved: each praise or fault is something that they did feel in that scene. A nap is one that began
+  there, and lasts six seconds unless the show ends first.
+- Only tested: that the printed sentences name those scenes and no others. One test reads every sentence
+  that can be written. Another watches who leaves when on the page, and holds the letters to that.
 
-**A leaver's review says where they left, and tells of the worst fault that they saw for a second or
-more.** Faults are weighed over the whole show, by scene and kind of fault, just as a stayer's are. A
-tie goes to the one seen first. If no fault lasted five looks, a leaver blames their last look.
-- Proved: a leaver's review has one remark that says where they left, and blames just one fault. No
-  fault that lasted five looks cost them more, and it's a briefer one only if none lasted that long.
-- Proved: a fault in the scene where they left is told as part of the walkout. One in an earlier scene
-  is a complaint, and the remark about leaving then has no fault.
-- Only tested: the tie, that the sentences come in the film's order, and the wording and printing.
+**A review tells of its writer's first nap and their worst fault, and a leaver's says where they left.**
+Each kind of fault in each scene is weighed by the patience that it cost in all. It counts once it adds
+up to a second, and a tie goes to the one seen first. If none counts, a leaver blames their last look.
+- Proved: all of that but the tie, and that a review blames one fault at most.
+- Proved: a leaver's review says that they walked out over that fault just when it was in the scene where
+  they left. Otherwise it tells of the fault and the leaving separately.
+- Only tested: the tie, and that the sentences come in the film's order.
 
-**A review never praises a scene that it also complains of, walks out of, or reports a nap in.**
-A nap and a complaint may be about the same scene. A slip or a nap that the review doesn't mention
-doesn't cost a scene its praise, and nor does a P.S., which isn't a remark. Each kind of enjoyment in a
-scene is weighed separately.
-- Proved: no review has another kind of remark about the scene that it praises.
-- Proved: a review praises one scene at most, and it's the one that pleased its writer most among
-  those that it doesn't otherwise mention. A kind of enjoyment is weighed by how strong it was and how
-  long it lasted, and counts once it adds up to five looks, which is a second. There's no praise only
-  if none of those scenes has one that counts.
-- Proved: a review tells of its writer's first nap, if they took one. It tells of the worst fault
-  that counts, if there is one, weighed in the same way.
-- Only tested: that a tie for the praise or the fault goes to the one seen first, and the wording and
-  printing, as above.
+**A review never praises a scene that it also complains of, walks out of, or reports a nap in.** A nap and
+a complaint may be about the same scene. A nap or a fault that the review doesn't mention doesn't cost a
+scene its praise, even if the fault took up most of the scene. Nor does a P.S.
+- Proved: a review praises one scene at most, and says nothing else of it above the sign-off.
+- Proved: of the scenes that it doesn't otherwise mention, it praises the one that pleased its writer
+  most. Each kind of enjoyment in a scene, such as laughing at its speed, is weighed separately by its
+  strength and length, and counts once it adds up to a second. There's no praise only if none counts.
+- Only tested: that a tie goes to the one seen first.
 
 **The speed in a P.S. comes only from what its own writer saw of the scene that it names.**
 - Proved: a P.S. names the longest scene of the kind that its writer loves, and the earliest of those
   that tie. Everyone who has such a scene writes one, unless they left before it.
-- Proved: its speed is the average of the writer's own sights of that scene past its title card, to the
-  nearest tenth, with a half going up. It has none just when there were no such sights. Rounding aside,
-  it's never faster or slower than they ever saw that scene go.
-- Only tested: the words and the digits, and printing each P.S. whole under its own writer's sign-off.
+- Proved: its speed is the average of the writer's own looks at that scene past its title card, to the
+  nearest tenth, with a half going up. It has no speed just when they took no such look.
 
-**A P.S. changes no stars, no other sentence, and nothing about who comes or leaves.** This has no claim
-of its own. A P.S. is worked out once the show is over, by a function that can only read the writer and
-the film, and only the paper uses it. Tests hold the stars and the other sentences to their exact values.
+**A P.S. changes no stars, no other sentence, and nothing about who comes or leaves.** This isn't proved.
+A P.S. is worked out once the show is over, by a function that can change nothing, and only the paper
+uses it. Tests hold the stars and the other sentences to their exact values.
 
 **During the show, the dot is never green or white while someone who's seated and awake would complain
 of what's on the screen.** Before the first push and after the end, it goes by the band and the card
 alone.
-- Proved: that holds of the color that's chosen for the dot, and each color is chosen just when How to
-  play says.
-- Only tested: that the dot is painted in that color, and that the Lamp gauge says "dim" with amber.
+- Proved: that rule, and that each color is chosen just when How to play says.
+- Only tested: that the Lamp gauge says "dim" when the dot is amber.
 
-**The stars.** It's proved that only those who walk out give one star, and that they all do, and that
-someone who found no fault gives five. The steps in between are only tested.
+**Only those who walk out give one star, and they all do.**
+- Proved: that rule, in the letters and in a festival's scores. A letter from someone who found no fault
+  has five stars.
+- Only tested: the steps in between, and that a festival counts the same two to five stars as the letters.
 
-**The bicycle.**
-- Proved: pushing the pedals always tires the rider, and resting never does. Legs don't recover in the
-  first third of a second of a rest. A cramp comes just when they run out, and stops the pedaling
-  until they're a quarter restored.
-- Proved: a wheel that's pushed speeds up, as far as its top speed, and one that isn't slows down. The
-  lamp moves toward the glow for the wheel's speed, which is none at rest and never less for a faster
-  wheel.
-- Only tested: how fast any of that happens, and how bright each speed is.
+**Pedaling tires the legs, and drives the wheel and the lamp.**
+- Proved: pedaling always tires the legs, and resting never does. They don't recover in the first third
+  of a second of a rest. A cramp comes just when they run out, and stops the pedaling until they're at 25%.
+- Proved: a wheel that's pedaled speeds up, as far as its top speed, and one that isn't slows down. The
+  lamp follows the wheel. It fades out at a standstill, and never settles dimmer for a faster wheel.
+- Only tested: that a rest does restore the legs, how fast any of this happens, and how bright each speed
+  is.
 
 **Whoever walks out of a finished night comes to no later one, and nobody who's absent sees, judges or
 reviews any of a night.**
-- Proved: a night's record gives one star to just those who left its show, and has no stars from anyone
-  who had no seat in it. Nobody with one star is seated in a later night's show, or has stars in a later
-  night's record. A saved festival that breaks that last rule isn't read.
-- Proved: a night's show seats just those who are due, each with their own tastes. It has one spectator
-  for each of those seats, and no method adds or changes a seat.
+- Proved: nobody who has walked out is seated on a later night, or gives it stars.
+- Proved: a night seats just those who are due, each with their own tastes, and nobody else gives it stars.
 - Checked on every call: a night is added only to a festival that hasn't ended, and has stars from just
-  those who were due.
-- Only tested: working out who's due, apart from the walkouts, and the end and the total. Those are
-  compared with a plain model. Examples test the films, the empty benches, the guest list and the paper.
+  those who were due. A saved festival isn't read if it has stars from someone who had walked out before.
+- Only tested: the rest of who's due, which films play, when a festival ends, and its total.
 
 **In one run of a festival, each finished night counts exactly once, and can't be ridden again to change
-its result.** The browser keeps a tally of the nights that have been finished under each number.
-- Proved: no method of a festival changes or drops a finished night. Only the loop that runs the show
-  adds one, and only as the show ends.
-- Proved: a night is saved just when it takes its festival past the saved tally, which then catches up
-  and never goes down. So a second result for that night is refused, and changes nothing that's saved.
-- Proved: a festival's number opens the kept one if it's that one and hasn't ended, and night 1
-  otherwise. Saving a night raises the best total just when it ends its festival with a higher one.
+its result.** For this, the browser counts the nights that have been finished under each festival number.
+- Proved: a night is added to a festival only as its show ends, and isn't changed or dropped afterward.
+- Proved: the first result for a night is accepted. A second is refused, and changes nothing that's kept.
+- Proved: a festival's number opens the kept festival if it's that one and hasn't ended, and night 1
+  otherwise. The best total rises just when a festival ends with a higher one.
 - Only tested: that the page does add and save each night as it ends, and opens the right one after a
   reload, a button or another tab's night.
-- A browser has no lock on its storage, so two tabs that finish within a few milliseconds could lose one
-  save. If the storage is full, a festival goes on until the page is reloaded.
+- Not promised: two tabs that finish within a few milliseconds could lose one save, since a browser has
+  no lock on its storage. If the storage is full, a festival goes on until the page is reloaded, and the
+  nights that weren't saved can then be ridden again.
 
 **The legs never exceed the night's limit.**
-- Proved: no bicycle has more than its limit, and no method of a bicycle or a show moves the limit. A
-  festival's night starts at the table's figure, less 10 just if the night before had a cramp.
+- Proved: that rule, and that the limit stays the same all through a show. A night's legs start at the
+  table's figure, less 10 just if the night before had a cramp.
 - Only tested: that a long rest does reach the limit, and the gauge's mark.
 
 **No sentence of praise or fault is in a paper twice, and no walkout mark touches another or the dot.**
@@ -248,8 +227,8 @@ hard.
 The rest is only tested: the films' plots, the controls, the layout and the saved scores. One test
 makes all 29,997 films. On films 1 to 3, simulated riders check that one who plans their rests can keep
 the whole village, and that one who taps through an epic can't. Page tests read the strip's bands,
-labels and trace, and two of the benches, back from the canvases. The piano's notes are tested, but
-nobody has listened to it.
+labels and trace, and two of the benches, back from the canvases. No test has a touch screen's layout,
+in which the buttons are larger. The piano's notes are tested, but nobody has listened to it.
 
 ## The code
 
