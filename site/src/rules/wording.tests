@@ -459,3 +459,60 @@ test "in whole shows, everyone who stayed has a P.S., and nobody's names a scene
     }
   }
 }
+
+// Each file in papers/ is named for a ride of short No. 1, and has a line like these for each
+// letter.
+fn expect_paper(show: Show, printed: [u8]) {
+  lines = printed.utf8_lossy().lines().map(line => "{line}")
+  expect lines.size == 12
+  for seat, writer in show.audience {
+    (stars, words) = letter(writer, seat)
+    expect "{villagers[seat].name} ({stars}): {words} {postscript_at(show, seat) else ""}".trim()
+      == lines[seat]
+  }
+}
+
+// How many looks at a scene's action they found fault with, and how many they took.
+fn faults_in(writer: Spectator, scene: Int) -> (Int, Int) {
+  looks = writer.seen.filter(sight => sight.scene == scene and not sight.is_card)
+  (looks.count(sight => writer.tastes.judge(sight).is_complaint()), looks.size)
+}
+
+const paper_2_15_25: [u8] = embed "papers/2_1.5_2.5.txt"
+const paper_3_2_4: [u8] = embed "papers/3_2_4.txt"
+const paper_05_05_3: [u8] = embed "papers/0.5_0.5_3.txt"
+const paper_1_1_2: [u8] = embed "papers/1_1_2.txt"
+const paper_2_2: [u8] = embed "papers/2_2.txt"
+
+test "PC Singh and Dr. Lin don't praise a speech that they mostly faulted, and Pip still does" {
+  show = play_spells(1, :short, [2s, 1.5s, 2.5s])
+  expect [singh, lin, pip].map(seat => faults_in(show.audience[seat], 0))
+    == [(15, 21), (11, 21), (8, 21)]
+  expect [singh, lin, pip].map(seat => is_praising(show.audience[seat])) == [false, false, true]
+  expect_paper(show, paper_2_15_25)
+}
+
+test "two kinds of fault add up, so Mimi's praise moves from the pie fight to the speech" {
+  show = play_spells(1, :short, [3s, 2s, 4s])
+  writer = show.audience[mimi]
+  expect faults_in(writer, 1) == (14, 27)
+  expect cost(writer, 1, :too_fast) == 110 and cost(writer, 1, :too_slow) == 30
+  expect review_by(writer).remarks.has(Remark { scene: 0, point: :praise(:tickled) })
+  expect_paper(show, paper_3_2_4)
+}
+
+test "Pip still praises a speech that he faulted exactly half of" {
+  show = play_spells(1, :short, [0.5s, 0.5s, 3s])
+  expect faults_in(show.audience[pip], 0) == (10, 20) and is_praising(show.audience[pip])
+  expect_paper(show, paper_05_05_3)
+}
+
+test "those who mostly faulted the only scene that they could have praised, praise nothing" {
+  show = play_spells(1, :short, [1s, 1s, 2s])
+  expect faults_in(show.audience[vicar], 0) == (15, 25) and not is_praising(show.audience[vicar])
+  expect_paper(show, paper_1_1_2)
+
+  sprint = play_spells(1, :short, [2s, 2s])
+  expect not [okoro, vicar, singh, gran].any(seat => is_praising(sprint.audience[seat]))
+  expect_paper(sprint, paper_2_2)
+}

@@ -1,0 +1,12 @@
+Col. Gruff (1): The speech at the station was so fast that it might have been an auction. I went home. P.S. I came for the speech at the station, and clocked it at 22.2 frames a second.
+Mrs. Okoro (1): What was the hurry in the speech at the station? I fetched my coat during the pie fight in the high street.
+Vicar (1): I blinked, and missed half of the speech at the station. I left during the pie fight in the high street. P.S. I came for the speech at the station, and clocked it at 22.4 frames a second.
+PC Singh (1): The speech at the station went too fast for a built-up area. I walked out during the pie fight in the high street.
+Odile (1): One does not hurry a thing like the speech at the station. I went home.
+Baker Bo (1): The speech at the station was too fast, and came out half baked. I fetched my coat during the pie fight in the high street. P.S. I came for the pie fight in the high street, and clocked it at 30.0 frames a second.
+Pip (1): The speech at the station whizzed by, and I fell off the bench laughing. The pie fight in the high street went too fast, even for me. I left during the chase by the windmill. P.S. I came for the chase by the windmill, and clocked it at 8.2 frames a second.
+Gran (1): The speech at the station was so fast that I dropped three stitches. I walked out during the pie fight in the high street.
+Farmer Ned (1): The speech at the station went by too fast, like a hare with the dogs out. I went home during the pie fight in the high street.
+Mimi (1): The speech at the station went like a rocket, and I laughed till I squeaked. A snail would have found the chase by the windmill too slow. I fetched my coat. P.S. I came for the pie fight in the high street, and clocked it at 24.6 frames a second.
+Dr. Lin (1): It can't be healthy to hurry through the speech at the station like that. I left during the pie fight in the high street. P.S. I came for the speech at the station, and clocked it at 22.4 frames a second.
+Rosa (1): I wept with laughter as the speech at the station flew past. The chase by the windmill dragged like a dance with the wrong partner. I walked out.
