@@ -65,6 +65,12 @@ pub fn review_by(writer: Spectator) -> Review {
     }
   }
 
+  // No review praises a scene that its writer found fault with for most of what they saw of its
+  // action.
+  claim every remark in result.remarks {
+    if remark.point is :praise(_) { not was_mostly_faulted(writer, remark.scene) }
+  }
+
   // Praise takes a second's enjoyment, and goes to the best of the scenes that aren't otherwise
   // mentioned. It's only left out if there's no such scene.
   claim result.remarks.count(remark => remark.point is :praise(_)) <= 1
@@ -150,6 +156,13 @@ spec fn is_worst_fault(writer: Spectator, scene: Int, impression: Impression) ->
       weight_like(writer, writer.seen, rival) <= weight_of(writer, writer.seen, scene, impression)
     }
   }
+}
+
+// Of their looks past the scene's title card, more had a fault of some kind than had none.
+spec fn was_mostly_faulted(writer: Spectator, scene: Int) -> Bool {
+  looks = writer.seen.filter(sight => sight.scene == scene and not sight.is_card)
+  looks.count(sight => writer.tastes.judge(sight).is_complaint())
+    > looks.count(sight => not writer.tastes.judge(sight).is_complaint())
 }
 
 spec fn could_praise(writer: Spectator, sight: Sight, remarks: [Remark]) -> Bool {
