@@ -35,8 +35,9 @@ rule is kept, so they have no P.S., even if the benches emptied and the scene ne
 - **Read the reviews.** Anyone who walks out gives one star. The rest give two to five, by how much
   of what they saw they could find no fault with. A review tells of its writer's first nap, of the
   worst fault that they saw for a second or more, and of where they left if they did. It praises the
-  scene that pleased them most, among those that it doesn't otherwise mention. No sentence of praise
-  or fault is in one paper twice, though two writers may tell of a nap or of leaving in the same words.
+  scene that pleased them most, among those that it doesn't otherwise mention and that they didn't
+  mostly find fault with. No sentence of praise or fault is in one paper twice, though two writers may
+  tell of a nap or of leaving in the same words.
 - **Read the P.S.** Under the sign-off, it names the scene that its writer came for, which is the longest
   in frames of the kind that they love. A tie goes to the earlier. It gives the wheel's average speed over
   the looks that they took at that scene, awake and past its title card, with any stalls. That has one
@@ -154,12 +155,17 @@ up to a second, and a tie goes to the one seen first. If none counts, a leaver b
   they left. Otherwise it tells of the fault and the leaving separately.
 - Only tested: the tie, and that the sentences come in the film's order.
 
+**No review praises a scene that its writer found fault with for most of what they saw of its action.**
+That's more than half of the looks that they took at it, awake and past its title card, with all kinds
+of fault counted together. Exactly half is allowed.
+- Proved: that rule.
+
 **A review never praises a scene that it also complains of, walks out of, or reports a nap in.** A nap and
-a complaint may be about the same scene. A nap or a fault that the review doesn't mention doesn't cost a
-scene its praise, even if the fault took up most of the scene. Nor does a P.S.
+a complaint may be about the same scene. A nap that the review doesn't mention doesn't cost a scene its
+praise, and nor does a P.S.
 - Proved: a review praises one scene at most, and says nothing else of it above the sign-off.
-- Proved: of the scenes that it doesn't otherwise mention, it praises the one that pleased its writer
-  most. Each kind of enjoyment in a scene, such as laughing at its speed, is weighed separately by its
+- Proved: of the scenes that these two rules leave, it praises the one that pleased its writer most.
+  Each kind of enjoyment in a scene, such as laughing at its speed, is weighed separately by its
   strength and length, and counts once it adds up to a second. There's no praise only if none counts.
 - Only tested: that a tie goes to the one seen first.
 

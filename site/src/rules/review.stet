@@ -71,8 +71,8 @@ pub fn review_by(writer: Spectator) -> Review {
     if remark.point is :praise(_) { not was_mostly_faulted(writer, remark.scene) }
   }
 
-  // Praise takes a second's enjoyment, and goes to the best of the scenes that aren't otherwise
-  // mentioned. It's only left out if there's no such scene.
+  // Praise takes a second's enjoyment, and goes to the best of the scenes that are neither mostly
+  // faulted nor otherwise mentioned. It's only left out if there's no such scene.
   claim result.remarks.count(remark => remark.point is :praise(_)) <= 1
   claim every remark in result.remarks {
     if remark.point is :praise(impression) {
@@ -169,6 +169,7 @@ spec fn could_praise(writer: Spectator, sight: Sight, remarks: [Remark]) -> Bool
   impression = writer.tastes.judge(sight)
   impression.is_enjoyment()
     and looks_at(writer, writer.seen, sight.scene, impression) >= 5
+    and not was_mostly_faulted(writer, sight.scene)
     and remarks.all(remark => remark.scene != sight.scene or remark.point is :praise(_))
 }
 
@@ -193,11 +194,12 @@ spec fn weight_like(writer: Spectator, sights: [Sight], sight: Sight) -> Int {
   weight_of(writer, sights, sight.scene, writer.tastes.judge(sight))
 }
 
-// The best of the scenes that none of the other remarks is about.
+// The best of the scenes that weren't spoiled, and that none of the other remarks is about.
 fn high_point(writer: Spectator, others: [Remark]) -> Sight? {
   proved require every other in others { other.point is not :praise(_) }
   claim if result is some(best) {
     looks_at(writer, writer.seen, best.scene, writer.tastes.judge(best)) >= 5
+      and not was_mostly_faulted(writer, best.scene)
   }
 
   claim every sight in writer.seen {
@@ -207,8 +209,11 @@ fn high_point(writer: Spectator, others: [Remark]) -> Sight? {
     }
   }
 
+  spoiled = List.filled_by(writer.last_scene + 1, scene => is_spoiled(writer, scene))
   enjoyed = writer.seen.filter(sight => {
-    writer.tastes.judge(sight).is_enjoyment() and others.all(other => other.scene != sight.scene)
+    writer.tastes.judge(sight).is_enjoyment()
+      and others.all(other => other.scene != sight.scene)
+      and not spoiled[sight.scene]
   })
 
   // Leaving out some scenes takes nothing from the weight of the rest.
@@ -217,6 +222,14 @@ fn high_point(writer: Spectator, others: [Remark]) -> Sight? {
   }
 
   most_memorable(writer, enjoyed)
+}
+
+// Every kind of fault counts toward this, and exactly half of the looks isn't enough.
+fn is_spoiled(writer: Spectator, scene: Int) -> Bool {
+  claim result == was_mostly_faulted(writer, scene)
+
+  looks = writer.seen.filter(sight => sight.scene == scene and not sight.is_card)
+  2 * looks.count(sight => writer.tastes.judge(sight).is_complaint()) > looks.size
 }
 
 fn low_point(writer: Spectator) -> Sight? {

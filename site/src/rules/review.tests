@@ -76,7 +76,7 @@ test "there's no praise if the only other scene was enjoyed for less than a seco
 test "a second nap isn't mentioned, so it doesn't cost a scene its praise" {
   var writer = Spectator(Tastes { ..critic, is_sleepy: true })
   sit_through(edit writer, 0, :sunset, fps: 7, looks: 45)
-  sit_through(edit writer, 1, :kiss, fps: 10, looks: 5)
+  sit_through(edit writer, 1, :kiss, fps: 10, looks: 15)
   sit_through(edit writer, 1, :kiss, fps: 5, looks: 15)
   sit_through(edit writer, 2, :speech, fps: 15, looks: 70)
   sit_through(edit writer, 2, :speech, fps: 25, looks: 16)
@@ -132,4 +132,19 @@ test "title cards don't water down the faults that cost stars" {
   sit_through(edit writer, 0, :speech, fps: 15, looks: 7)
   sit_through(edit writer, 0, :speech, fps: 25, looks: 3)
   expect review_by(writer).stars == 2
+}
+
+test "praise passes over a scene whose action was mostly faulted, whatever its title card was like" {
+  (card_fps, stalls, praised) = each((0, 2, 0), (10, 2, 0), (0, 3, 1), (10, 3, 1))
+  var writer = Spectator(Tastes { ..critic, temper: :saintly })
+  card = Sight { scene: 0, kind: :kiss, is_card: true, speed: card_fps * 1000, brightness: 100 }
+  for _ in 0..2 { writer.watch(card) }
+
+  // The two faults together take six looks of twelve, or seven of thirteen.
+  sit_through(edit writer, 0, :kiss, fps: 10, looks: 6)
+  sit_through(edit writer, 0, :kiss, fps: 25, looks: 4)
+  sit_through(edit writer, 0, :kiss, fps: 0, looks: stalls)
+  sit_through(edit writer, 1, :speech, fps: 15, looks: 5)
+  sit_through(edit writer, 2, :speech, fps: 25, looks: 8)
+  expect review_by(writer).remarks.map(remark => remark.scene) == [praised, 2]
 }

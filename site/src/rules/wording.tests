@@ -98,7 +98,7 @@ test "praise passes from the scene of a walkout to the next best" {
     )
 }
 
-test "everyone but Rosa finds a sprint too fast, and most praise a speech that was spared it" {
+test "everyone but Rosa finds a sprint too fast, and a few praise a speech that was spared it" {
   left_pie_fight = Remark { scene: 1, point: :walkout(:too_fast) }
   blames_speech = review_of(1, [
     Remark { scene: 0, point: :complaint(:too_fast) },
@@ -118,13 +118,13 @@ test "everyone but Rosa finds a sprint too fast, and most praise a speech that w
   tickled = Remark { scene: 0, point: :praise(:tickled) }
   expect play_spells(1, :short, [2s, 2s]).audience[..rosa].map(review_by) == [
     blames_speech,
-    review_of(1, [pleased, left_pie_fight]),
-    review_of(1, [delighted, fast_pie_fight, left_chase]),
-    review_of(1, [pleased, left_pie_fight]),
+    review_of(1, [left_pie_fight]),
+    review_of(1, [fast_pie_fight, left_chase]),
+    review_of(1, [left_pie_fight]),
     blames_speech,
     review_of(1, [left_pie_fight]),
     review_of(1, [pleased, left_pie_fight]),
-    review_of(1, [pleased, fast_pie_fight, left_chase]),
+    review_of(1, [fast_pie_fight, left_chase]),
     review_of(1, [left_pie_fight]),
     review_of(1, [tickled, left_pie_fight]),
     review_of(1, [delighted, left_pie_fight]),
@@ -460,8 +460,7 @@ test "in whole shows, everyone who stayed has a P.S., and nobody's names a scene
   }
 }
 
-// Each file in papers/ is named for a ride of short No. 1, and has a line like these for each
-// letter.
+// Each file in papers/ is named for a ride of short No. 1, and has a line for each letter.
 fn expect_paper(show: Show, printed: [u8]) {
   lines = printed.utf8_lossy().lines().map(line => "{line}")
   expect lines.size == 12
