@@ -11,12 +11,6 @@ It's written in Stet, whose pages are experimental. It has been tried only in Ch
     stet prove
     stet release        # writes the site to site/dist
 
-## An open question
-
-Should someone who walks out before the scene that they came for have a P.S.? The ticket would have
-them name it with no speed, but a review never mentions a scene that played after its writer left. That
-rule is kept, so they have no P.S., even if the benches emptied and the scene never played at all.
-
 ## How to play
 
 - **Hold Space, or the big button, to pedal.** Let go, and the flywheel coasts. Escape pauses, and so
@@ -27,6 +21,8 @@ rule is kept, so they have no P.S., even if the benches emptied and the scene ne
 - **Watch the dot's color.** It's green in the band. Outside the band, it's white on a title card and
   red after that. Below 2 frames a second it's red, on a card too. Past the card and in the band, it's
   amber if the lamp is too dim for anyone who's seated and awake, and the Lamp gauge then says "dim".
+  The Speed gauge rounds down and the dot goes by the exact speed, so the gauge can read 17.0 when the
+  dot has just left a band that ends at 17.
 - **Coast for as long as you dare.** Legs recover faster the longer they're still, and not at all
   between quick taps. If they run out you get a cramp, and can't pedal for about three seconds.
 - **Know your audience.** The guest list says who forgives a slow scene, who laughs at a fast one and
@@ -37,13 +33,15 @@ rule is kept, so they have no P.S., even if the benches emptied and the scene ne
   worst fault that they saw for a second or more, and of where they left if they did. It praises the
   scene that pleased them most, among those that it doesn't otherwise mention and that they didn't
   mostly find fault with. No sentence of praise or fault is in one paper twice, though two writers may
-  tell of a nap or of leaving in the same words.
+  tell of a nap or of leaving in the same words. The headline goes by the average of the stars, even
+  if there's only one letter.
 - **Read the P.S.** Under the sign-off, it names the scene that its writer came for, which is the longest
   in frames of the kind that they love. A tie goes to the earlier. It gives the wheel's average speed over
   the looks that they took at that scene, awake and past its title card, with any stalls. That has one
   decimal, and a half goes up. If they took no such look, it stops after the scene's name. Someone who
-  left before that scene began has no P.S. It's neither praise nor fault, so it may name a scene that the
-  letter has already mentioned, and two in a paper may read the same.
+  left before that scene began has no P.S., even if the benches emptied and it never played. A P.S. is
+  neither praise nor fault, so it may name a scene that the letter has already mentioned, and two in a
+  paper may read the same. Being an average, it may be inside the band of a scene that the letter faults.
 - **Count the walkouts.** A red mark on the strip says how many had left by then. It moves up to clear
   the dot, and where two would touch, the later one stands for both.
 
@@ -75,10 +73,11 @@ such as `?film=7&length=festival` names one. Film numbers count on from 9999 to 
   the best total of an ended festival, apart from the three other bests.
 - **A night counts the moment that its show ends.** Until then, starting over, reloading or choosing
   something else only abandons that attempt.
-- **The browser keeps one festival,** the last in which you finished a night. If it hasn't ended, its
-  address or the Festival button opens its next night, even from another festival. Otherwise they open
-  night 1, the button using the current number. The button leaves that night alone if it's already on.
-  During a festival, the current number is the festival's, and not its film's.
+- **The browser keeps one festival,** the last in which you finished a night, so finishing a night of
+  another gives up the first. If the kept one hasn't ended, its address or the Festival button opens its
+  next night, even from another festival. Otherwise they open night 1, the button using the current
+  number. The button leaves that night alone if it's already on. During a festival, the current number
+  is the festival's, and not its film's.
 - **If two tabs have the same night,** the first to finish it counts. The other drops its attempt, and
   opens what that festival's address now would.
 
