@@ -9,13 +9,18 @@ pub view Portrait(villager: Villager, face: Face) {
     class="portrait"
     aria-hidden="true"
     key={face}
-    on.mount={paint(element, villager, face)}
+    on.mount={await keep_painted(element, villager, face)}
   ></canvas>
 }
 
-fn paint(canvas: HTMLCanvasElement, villager: Villager, face: Face) {
+fn keep_painted(canvas: HTMLCanvasElement, villager: Villager, face: Face) {
   pen = Pen { context: canvas.get_context("2d") else return }
-  pen.begin(56, 56)
-  pen.oval(villager.coat, (28, 60), 19, 15)
-  pen.at((28, 33), () => people.paint_head(pen, villager, face, 0))
+  loop {
+    pen.begin(56, 56)
+    pen.oval(villager.coat, (28, 60), 19, 15)
+    pen.at((28, 33), () => people.paint_head(pen, villager, face, 0))
+
+    // A graphics reset wipes the canvas.
+    _ = await canvas.next_contextrestored()
+  }
 }

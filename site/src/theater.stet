@@ -37,6 +37,9 @@ pub view Theater() {
 
 fn paint_backdrop(canvas: HTMLCanvasElement) {
   pen = Pen { context: canvas.get_context("2d") else return }
+
+  // A graphics reset wipes every canvas, and this one isn't painted afresh for each picture.
+  canvas.on_contextrestored(_ => village.paint_green(pen, layout.current()))
   loop {
     village.paint_green(pen, layout.current())
     await Window.wait_for(["resize"])
