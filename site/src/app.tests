@@ -234,6 +234,19 @@ test "the stage, the strip and the pedal are all in sight at once" {
   expect_to_fit(open_cinema(), width, height)
 }
 
+test "on a small touch screen, the whole pedal is in the window, held or not" {
+  set_time_limit(120s)
+  tab = open_cinema(each("/", "/?length=festival"), has_touch: true)
+  for (width, height) in [(320, 500), (320, 568), (360, 560), (375, 553)] {
+    expect_to_fit(tab, width, height)
+    tab.finger_down("Hold to pedal", 20.0, 20.0)
+    expect is_pedal_down(tab)
+    expect_to_fit(tab, width, height)
+    tab.finger_up()
+    expect tab.bounding_box(css("html")).y == 0
+  }
+}
+
 // These sizes are on both sides of each point where the layout changes.
 fn expect_to_fit_any_window(tab: BrowserTab, title: Str) {
   for width in [320, 414, 500, 501, 519, 560, 665, 666, 699, 700, 819, 820, 932, 960, 1920] {

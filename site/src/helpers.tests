@@ -3,8 +3,9 @@ import test_tabs { BrowserTab, css, open_blank_tab, wait }
 import ./rules/ledger { Ledger }
 
 // A small window and 30 pictures a second keep the tests quick, and are enough for the top speed.
-pub fn open_cinema(address: Str = "/") -> BrowserTab {
+pub fn open_cinema(address: Str = "/", has_touch: Bool = false) -> BrowserTab {
   tab = open_blank_tab()
+  if has_touch { tab.add_touch_screen() }
   tab.resize(800, 700)
   tab.visit(address)
   tab.set_frame_rate(30)
@@ -12,8 +13,8 @@ pub fn open_cinema(address: Str = "/") -> BrowserTab {
 }
 
 // Opens a festival in a browser that has kept this ledger.
-pub fn open_festival(number: Int, ledger: Ledger = Ledger()) -> BrowserTab {
-  tab = open_cinema()
+pub fn open_festival(number: Int, ledger: Ledger = Ledger(), has_touch: Bool = false) -> BrowserTab {
+  tab = open_cinema(has_touch: has_touch)
   tab.store(:local, "pedal-cinema-festivals", json.encode(ledger))
   tab.visit("/?film={number}&length=festival")
   tab
