@@ -209,15 +209,23 @@ test "on a small phone, the film's title and the whole opening notice can be rea
   expect_to_fit(tab, width, height)
 }
 
-fn expect_to_fit(tab: BrowserTab, width: Int, height: Int) {
-  tab.resize(width, height)
-  wait(100ms)
-  for part in ["#stage", "#strip", "#pedal"] {
-    box = tab.bounding_box(css(part))
+// With the page at its top, all that it takes to ride a show is wholly in the window.
+fn expect_all_in_sight(tab: BrowserTab, width: Int, height: Int) {
+  expect tab.bounding_box(css("html")).y == 0 and not tab.overflows_horizontally(css("html"))
+  for box in tab.bounding_boxes(css("#stage, .poster, #strip, .big, [aria-label=Pause]")) {
+    expect box.x >= 0 and box.x + box.width <= F64(width)
     expect box.y >= 0 and box.y + box.height <= F64(height)
   }
 
-  expect not tab.overflows_horizontally(css("html"))
+  // The big button stands on a shadow, and sinks that far while it's held.
+  big = tab.bounding_box(css(".big"))
+  expect is_pedal_down(tab) or big.y + big.height + 4 <= F64(height)
+}
+
+fn expect_to_fit(tab: BrowserTab, width: Int, height: Int) {
+  tab.resize(width, height)
+  wait(100ms)
+  expect_all_in_sight(tab, width, height)
 
   // The styles and the painters each choose a layout. If they differed, a picture would be
   // squashed.
@@ -243,19 +251,22 @@ test "on a small touch screen, the whole pedal is in the window, held or not" {
     expect is_pedal_down(tab)
     expect_to_fit(tab, width, height)
     tab.finger_up()
-    expect tab.bounding_box(css("html")).y == 0
   }
 }
 
 // These sizes are on both sides of each point where the layout changes.
+const widths = [320, 414, 500, 501, 519, 560, 665, 666, 699, 700, 819, 820, 932, 960, 1920]
+const heights = [300, 346, 360, 500, 519, 520, 553, 590, 670, 700, 1080]
+
+const windows: List<(Int, Int)> = widths
+  .flat_map(width => heights.map(height => (width, height)))
+  .filter(((width, height)) => width >= 560 or height >= 500)
+
 fn expect_to_fit_any_window(tab: BrowserTab, title: Str) {
-  for width in [320, 414, 500, 501, 519, 560, 665, 666, 699, 700, 819, 820, 932, 960, 1920] {
-    for height in [300, 360, 500, 519, 520, 590, 670, 700, 1080] {
-      if width < 560 and height < 500 { continue }
-      expect_to_fit(tab, width, height)
-      expect_to_read_opening(tab, title, width, height)
-      expect not tab.overflows_horizontally(css("hgroup"))
-    }
+  for (width, height) in windows {
+    expect_to_fit(tab, width, height)
+    expect_to_read_opening(tab, title, width, height)
+    expect not tab.overflows_horizontally(css("hgroup"))
   }
 }
 
@@ -263,7 +274,7 @@ test "they fit a window that's 320 by 500 or more upright, or 560 by 300 or more
   set_time_limit(8m)
 
   // No film has a longer billing or title.
-  tab = open_cinema("/?film=9937&length=feature")
+  tab = open_cinema("/?film=9937&length=feature", has_touch: each(false, true))
   tab.store(:local, "pedal-cinema-bests", `{"stars":{"feature":60}}`)
   expect_to_fit_any_window(tab, "The Trouble with the Baker's Niece")
 }
@@ -275,7 +286,7 @@ test "a festival fits those windows too" {
   var kept = Ledger()
   for _ in 0..5 { finish_night(edit kept, 1, 5) }
   for _ in 0..3 { finish_night(edit kept, 9934, 5) }
-  tab = open_festival(9934, ledger: kept)
+  tab = open_festival(9934, ledger: kept, has_touch: each(false, true))
   expect tab.is_visible("Tonight: The Trouble with the Baker's Niece")
   expect_to_fit_any_window(tab, "The Trouble with the Baker's Niece")
 }
@@ -291,6 +302,20 @@ test "the notice that ends a festival can be read on a small phone, and pushes n
     expect notice.y + notice.height <= stage.y + stage.height
     expect not tab.overflows_horizontally(css("html"))
   }
+}
+
+test "an intermission and the end of a festival fit those windows too" {
+  set_time_limit(8m)
+  tab = open_festival(1, has_touch: each(false, true))
+  if each(true, false) {
+    tab.press("space")
+    tab.press("escape")
+  } else {
+    let_it_stall(tab)
+  }
+
+  expect tab.is_visible("Start over")
+  for (width, height) in windows { expect_to_fit(tab, width, height) }
 }
 
 test "clicking and typing at random breaks nothing" {
