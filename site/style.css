@@ -13,6 +13,14 @@
   --red: #f2705f;
   --green: #7fd1a0;
   --font-heading: Georgia, "Liberation Serif", serif;
+
+  /* The header is as tall as the look's buttons, and the rest of the window is for the ride. */
+  --header-height: 2rem;
+  --below-header: calc(100dvh - var(--header-height));
+}
+
+@media (pointer: coarse) {
+  :root { --header-height: 2.75rem }
 }
 
 html, body {
@@ -26,7 +34,7 @@ main {
   grid-template-columns: minmax(0, 1fr) auto auto;
   align-items: center;
   gap: 8px 0;
-  max-width: clamp(700px, (100dvh - 128px) * 1.775, 1500px);
+  max-width: clamp(700px, (var(--below-header) - 96px) * 1.775, 1500px);
   margin: 0 auto;
   padding: 8px 12px 40px;
 }
@@ -50,8 +58,12 @@ h1 {
   font-style: italic;
 }
 
-/* The title and a festival's progress together are no taller than the buttons beside them. */
-hgroup { display: block }
+/* The title and a festival's progress together take no more height than the buttons beside them. */
+hgroup {
+  display: block;
+  margin-block: -2px;
+}
+
 hgroup > * { white-space: nowrap }
 
 h1:not(:last-child) {
@@ -67,7 +79,7 @@ h1:not(:last-child) {
 
 @media (width < 700px) and ((orientation: portrait) or (height >= 520px)) {
   main {
-    max-width: max(300px, (100dvh - 175px) / 1.4);
+    max-width: max(300px, (var(--below-header) - 143px) / 1.4);
     padding-inline: 8px;
   }
 
@@ -78,7 +90,7 @@ h1:not(:last-child) {
 /* On a phone that's held sideways, the pedal goes beside the stage, under the right thumb. */
 @media (orientation: landscape) and (height < 520px) {
   main {
-    grid-template-columns: minmax(0, calc((100dvh - 72px) * 1.775)) minmax(150px, 1fr);
+    grid-template-columns: minmax(0, calc((var(--below-header) - 40px) * 1.775)) minmax(150px, 1fr);
     max-width: none;
     column-gap: 12px;
   }

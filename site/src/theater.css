@@ -24,9 +24,9 @@ canvas {
   #strip { aspect-ratio: 480 / 176 }
   .theater canvas { aspect-ratio: 600 / 620 }
 
-  /* In a short window the stage gives way, since the title, the strip and the pedal need 294px. */
+  /* In a short window the stage gives way, since the strip, the gauges and the pedal need 262px. */
   .theater {
     justify-self: center;
-    width: clamp(200px, (100dvh - 294px) * 600 / 620, 100%);
+    width: clamp(180px, (var(--below-header) - 262px) * 600 / 620, 100%);
   }
 }
