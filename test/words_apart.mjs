@@ -77,20 +77,48 @@ async function check(tab, device, font, [width, height]) {
   }
 }
 
-const tablets = [[700, 1080], [712, 1138], [820, 1106], [960, 670]];
+// No gauge ever has a wider reading than these.
+function showWidestReadings() {
+  const readings = ["Cramp!", "30.0 fps", "64% dim", "12 of 12"];
+  document.querySelectorAll(".gauge strong").forEach((it, i) => it.textContent = readings[i]);
+}
+
+// The numbers are the same on every run.
+let seed = 1;
+
+function draw(low, high) {
+  seed = seed * 48271 % 2147483647;
+  return low + seed % (high - low + 1);
+}
+
+function drawWindow() {
+  const width = draw(320, 1300);
+  return [width, draw(width < 560 ? 500 : 300, 900)];
+}
+
+// These are the smallest of each layout, and some tablets.
+const windows = [
+  [320, 500], [560, 300], [700, 520], [700, 1080], [712, 1138], [820, 1106], [960, 670], [1024, 700],
+];
 
 await withChromium(async (browser) => {
-  for (const [address, billing] of [
-    ["/", "Film No. 1 · Best short: 12 stars"],
-    ["/?film=9934&length=festival", "Festival No. 9934 · Best festival: 270 stars"],
-  ]) {
-    const touch = await openFinishedShow(browser, address, billing, true);
-    for (const size of tablets) await check(touch, "touch", 16, size);
-    await touch.close();
+  for (const device of ["touch", "mouse"]) {
+    for (const [address, billing] of [
+      ["/", "Film No. 1 · Best short: 12 stars"],
+      ["/?film=9934&length=festival", "Festival No. 9934 · Best festival: 270 stars"],
+    ]) {
+      const tab = await openFinishedShow(browser, address, billing, device == "touch");
+      for (const font of [16, 20]) {
+        for (const size of windows) await check(tab, device, font, size);
+      }
 
-    const mouse = await openFinishedShow(browser, address, billing, false);
-    for (const size of [...tablets, [1024, 700]]) await check(mouse, "mouse", 20, size);
-    await mouse.close();
+      // Starting over brings back the pedal and the guest list.
+      if (address == "/") await tab.run(() => document.querySelector(".poster button").click());
+      await tab.run(showWidestReadings);
+      for (const size of windows) await check(tab, device, 20, size);
+      for (let i = 0; i < 40; i++) await check(tab, device, draw(16, 20), drawWindow());
+      await tab.close();
+    }
   }
 });
 
