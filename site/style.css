@@ -28,10 +28,12 @@ html, body {
   color: var(--cream);
 }
 
-/* The page narrows in a short window, so that the stage, the strip and the pedal all fit. */
+/* The page narrows in a short window, so that the stage, the strip and the pedal all fit. Whether
+   words fit across it is asked in ems, which follow a touch screen's larger type and the default font. */
 main {
+  container: page / inline-size;
   display: grid;
-  grid-template-columns: minmax(0, 1fr) auto auto;
+  grid-template-columns: 1fr auto auto;
   align-items: center;
   gap: 8px 0;
   max-width: clamp(700px, (var(--below-header) - 96px) * 1.775, 1500px);
@@ -62,6 +64,7 @@ h1 {
 hgroup {
   display: block;
   margin-block: -2px;
+  margin-inline-end: 8px;
 }
 
 hgroup > * { white-space: nowrap }
@@ -72,25 +75,33 @@ h1:not(:last-child) {
 }
 
 .progress {
+  margin-top: 0.125rem;
   color: var(--cream);
   font-size: 0.75rem;
   line-height: 1.1;
 }
 
+/* If the header has no room for the choice of film, that goes under the pedal, which has to stay in
+   sight. */
+@container page (width < 49em) {
+  main > .program { grid-area: 5 / 1 / auto / -1 }
+}
+
 @media (width < 700px) and ((orientation: portrait) or (height >= 520px)) {
   main {
-    max-width: max(300px, (var(--below-header) - 143px) / 1.4);
+    max-width: max(18.75rem, (var(--below-header) - 143px) / 1.4);
     padding-inline: 8px;
   }
 
-  /* On a phone, the choice of film goes under the pedal, which has to stay in sight. */
-  main > .program { grid-area: 5 / 1 / auto / -1 }
+  /* In a large font, the title has to take two lines to stay clear of the buttons. */
+  hgroup { margin-inline-end: 0 }
+  hgroup > * { white-space: normal }
 }
 
 /* On a phone that's held sideways, the pedal goes beside the stage, under the right thumb. */
 @media (orientation: landscape) and (height < 520px) {
   main {
-    grid-template-columns: minmax(0, calc((var(--below-header) - 40px) * 1.775)) minmax(150px, 1fr);
+    grid-template-columns: minmax(0, calc((var(--below-header) - 40px) * 1.775)) minmax(9.375rem, 1fr);
     max-width: none;
     column-gap: 12px;
   }

@@ -254,8 +254,12 @@ test "on a small touch screen, the whole pedal is in the window, held or not" {
   }
 }
 
-// These sizes are on both sides of each point where the layout changes.
-const widths = [320, 414, 500, 501, 519, 560, 665, 666, 699, 700, 819, 820, 932, 960, 1920]
+// These sizes are around each point where the layout changes, with a touch screen or without.
+const widths = [
+  320, 414, 500, 501, 519, 560, 665, 666, 699, 700, 710, 808, 819, 820, 920, 932, 948, 960, 1080,
+  1920,
+]
+
 const heights = [300, 346, 360, 500, 519, 520, 553, 590, 670, 700, 1080]
 
 const windows: List<(Int, Int)> = widths
@@ -263,6 +267,7 @@ const windows: List<(Int, Int)> = widths
   .filter(((width, height)) => width >= 560 or height >= 500)
 
 fn expect_to_fit_any_window(tab: BrowserTab, title: Str) {
+  tab.set_frame_rate(10)
   for (width, height) in windows {
     expect_to_fit(tab, width, height)
     expect_to_read_opening(tab, title, width, height)
@@ -315,6 +320,7 @@ test "an intermission and the end of a festival fit those windows too" {
   }
 
   expect tab.is_visible("Start over")
+  tab.set_frame_rate(10)
   for (width, height) in windows { expect_to_fit(tab, width, height) }
 }
 

@@ -9,7 +9,7 @@
   display: grid;
   grid-template-columns: 1fr auto;
   align-items: baseline;
-  gap: 4px 0;
+  gap: 4px;
   white-space: nowrap;
 }
 
@@ -68,16 +68,21 @@
   box-shadow: none;
 }
 
+/* Where a gauge has no room for its name beside its reading, the reading goes underneath. */
+@media (orientation: portrait) or (height >= 520px) {
+  @container page (width < 56em) {
+    .gauge {
+      grid-template-columns: 1fr;
+      gap: 0;
+      font-size: min(0.85rem, 4.3vw);
+    }
+  }
+}
+
 @media (width < 700px) and ((orientation: portrait) or (height >= 520px)) {
   .dashboard {
     grid-template-columns: repeat(4, 1fr);
     column-gap: 12px;
-  }
-
-  .gauge {
-    grid-template-columns: 1fr;
-    gap: 0;
-    font-size: 0.85rem;
   }
 
   .big {

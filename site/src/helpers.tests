@@ -13,7 +13,11 @@ pub fn open_cinema(address: Str = "/", has_touch: Bool = false) -> BrowserTab {
 }
 
 // Opens a festival in a browser that has kept this ledger.
-pub fn open_festival(number: Int, ledger: Ledger = Ledger(), has_touch: Bool = false) -> BrowserTab {
+pub fn open_festival(
+  number: Int,
+  ledger: Ledger = Ledger(),
+  has_touch: Bool = false,
+) -> BrowserTab {
   tab = open_cinema(has_touch: has_touch)
   tab.store(:local, "pedal-cinema-festivals", json.encode(ledger))
   tab.visit("/?film={number}&length=festival")
