@@ -1,4 +1,4 @@
-import test_tabs { BrowserTab, css, wait }
+import test_tabs { BrowserTab, becomes_true, css, wait }
 import ./helpers { gauge, let_it_stall, open_cinema, open_festival, small_phones }
 import ./rules/ledger { Ledger, finish_night }
 
@@ -322,6 +322,33 @@ test "an intermission and the end of a festival fit those windows too" {
   expect tab.is_visible("Start over")
   tab.set_frame_rate(10)
   for (width, height) in windows { expect_to_fit(tab, width, height) }
+}
+
+// Scrolls down a little, and then as far as it takes to press the button.
+fn scroll_and_press(tab: BrowserTab, button: Str, has_touch: Bool) {
+  tab.scroll_by(css("#strip"), 0.0, 60.0)
+  expect becomes_true(2s, () => tab.bounding_box(css("html")).y <= -60)
+  if has_touch { tab.tap(button) } else { tab.click(button) }
+}
+
+test "on a phone, a film that's chosen from under the pedal is in sight, and stays so as it plays" {
+  set_time_limit(8m)
+  has_touch = each(false, true)
+  tab = open_cinema(has_touch: has_touch)
+  tab.set_frame_rate(16)
+  for (width, height) in small_phones + [(390, 664)] {
+    tab.resize(width, height)
+    for button in ["New film", "Epic", "Festival"] {
+      scroll_and_press(tab, button, has_touch)
+      expect tab.is_visible(css(".poster kbd"))
+      expect_all_in_sight(tab, width, height)
+      tab.key_down("space")
+      wait(3s)
+      expect is_pedal_down(tab)
+      expect_all_in_sight(tab, width, height)
+      tab.key_up("space")
+    }
+  }
 }
 
 test "clicking and typing at random breaks nothing" {
