@@ -1,10 +1,23 @@
 import test_tabs { BrowserTab, becomes_true, css, wait }
+import ./cinema { before_bos_night }
 import ./helpers { gauge, let_it_stall, open_cinema, open_festival, small_phones }
 import ./rules/ledger { Ledger, finish_night }
 
 with test_tabs
 
 fn is_pedal_down(tab: BrowserTab) -> Bool { tab.count(css("#pedal.down")) == 1 }
+
+fn reach(tab: BrowserTab, phase: cinema.Phase) {
+  match phase {
+    :waiting => {}
+    :running => tab.press("space")
+    :paused => {
+      tab.press("space")
+      tab.press("escape")
+    }
+    :over => let_it_stall(tab)
+  }
+}
 
 test "nothing happens until the rider pedals" {
   tab = open_cinema()
@@ -112,15 +125,7 @@ test "after any kind of pause, Space pedals unless another button still has the 
 test "Space presses every button that Tab reaches, and doesn't pedal from any but the pedal" {
   set_time_limit(120s)
   tab = open_cinema()
-  match each(cinema.Phase.all) {
-    :waiting => {}
-    :running => tab.press("space")
-    :paused => {
-      tab.press("space")
-      tab.press("escape")
-    }
-    :over => let_it_stall(tab)
-  }
+  reach(tab, each(cinema.Phase.all))
 
   // This goes backward from the big button, which is the last.
   tab.press_in(css(".big"), "shift+tab")
@@ -312,13 +317,7 @@ test "the notice that ends a festival can be read on a small phone, and pushes n
 test "an intermission and the end of a festival fit those windows too" {
   set_time_limit(8m)
   tab = open_festival(1, has_touch: each(false, true))
-  if each(true, false) {
-    tab.press("space")
-    tab.press("escape")
-  } else {
-    let_it_stall(tab)
-  }
-
+  reach(tab, each(cinema.Phase.paused, cinema.Phase.over))
   expect tab.is_visible("Start over")
   tab.set_frame_rate(10)
   for (width, height) in windows { expect_to_fit(tab, width, height) }
@@ -348,6 +347,37 @@ test "on a phone, a film that's chosen from under the pedal is in sight, and sta
       expect_all_in_sight(tab, width, height)
       tab.key_up("space")
     }
+  }
+}
+
+test "in any phase, each button that chooses a show brings all that it takes to ride it into sight" {
+  set_time_limit(8m)
+  (phase, is_festival, choice) = (each(cinema.Phase.all), each(false, true), each(0..6))
+
+  // The cases take turns at the windows, and at having a touch screen.
+  (width, height) = (small_phones + [(700, 520), (1280, 800)])[(choice + Int(phase)) % 6]
+  has_touch = is_festival == (choice % 2 == 0)
+  tab = if is_festival {
+    open_festival(1, ledger: before_bos_night(), has_touch: has_touch)
+  } else {
+    open_cinema(has_touch: has_touch)
+  }
+
+  tab.resize(width, height)
+  reach(tab, phase)
+  buttons = tab.texts(css(".program button, .poster button"))
+  expect buttons.size == if phase is :paused | :over { 6 } else { 5 }
+  button = buttons.get(choice) else return
+  scroll_and_press(tab, button, has_touch)
+  expect_all_in_sight(tab, width, height)
+
+  // Choosing the length that's on leaves its show alone, even if that's over.
+  if phase == :over and button == "Short" and not is_festival {
+    expect tab.is_visible("Start over")
+  } else {
+    tab.key_down("space")
+    expect is_pedal_down(tab)
+    expect_all_in_sight(tab, width, height)
   }
 }
 

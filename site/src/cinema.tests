@@ -139,7 +139,7 @@ test "the Festival button leaves its own night running" {
 }
 
 // In festival 1, only Baker Bo is due on night 2. Col. Gruff, Mrs. Okoro and the Vicar are at home.
-fn before_bos_night() -> Ledger {
+pub fn before_bos_night() -> Ledger {
   var run = Festival(1), kept = Ledger()
   rate(edit run, [2, 2, 2, 1, 1, 3])
   expect kept.count(run)
