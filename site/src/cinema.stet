@@ -110,6 +110,16 @@ pub fn rewind() {
   @show = open_doors(@number, @bill)
   @holders = Set<Holder>()
   @phase = :waiting
+  get_ready_to_ride()
+}
+
+// All that it takes to ride is at the top of the page.
+fn get_ready_to_ride() {
+  Window.scroll("html", 0, 0)
+
+  // A large font can push the pedal out of the window. The focus alone would then bring it to the
+  // middle, and hide the stage.
+  Window.scroll_into_view("pedal")
   Window.focus("pedal")
 }
 
@@ -122,7 +132,7 @@ fn catch_up() {
 
 pub fn choose_length(choice: Length) {
   if @bill == :single(choice) {
-    Window.focus("pedal")
+    get_ready_to_ride()
   } else {
     @bill = :single(choice)
     change_reels()
@@ -132,7 +142,7 @@ pub fn choose_length(choice: Length) {
 pub fn choose_festival() {
   choice = @ledger.value.unfinished() else @ledger.value.open(@number)
   if @bill == :festival(choice) and @phase != :over {
-    Window.focus("pedal")
+    get_ready_to_ride()
   } else {
     @number = choice.number
     @bill = :festival(choice)
