@@ -7,7 +7,7 @@ read what twelve villagers wrote about it. Or ride a festival, where the reviews
 It's written in Stet, whose pages are experimental. It has been tried only in Chromium.
 
     stet run --watch    # serves it at http://127.0.0.1:8080 (needs Node 22.15 or later)
-    stet test           # the page's tests need Chromium
+    stet test --scripts # the page's tests and the scripts in test/ need Chromium
     stet prove
     stet release        # writes the site to site/dist
 
@@ -83,10 +83,20 @@ such as `?film=7&length=festival` names one. Film numbers count on from 9999 to 
 
 ## Small windows
 
-The stage, the strip and the pedal all fit in a window that's at least 320 by 500 upright, or 560 by
-300 sideways. In any such window, the film's title and the opening notice can be read before the first
-push, and while the film runs the strip's labels are whole and in type of 9 pixels or more. A smaller
-window may have to be scrolled.
+These rules go for any window that's at least 320 by 500 upright, or 560 by 300 sideways, with a touch
+screen or without. A smaller window may have to be scrolled.
+
+- **The stage, its notice, the strip, Pause and the whole pedal all fit,** whether or not it's held. The
+  film's title and the opening notice can be read before the first push, and while the film runs the
+  strip's labels are whole and in type of 9 pixels or more.
+- **Fitting without scrolling is promised only at the usual default font of 16 pixels.**
+- **Choosing a show brings all of that into sight,** and Space pedals at once. That goes for Short, Feature,
+  Epic, Festival, New film, Next night and Start over. Choosing the length that's already on leaves its
+  show alone, so if that's over, the paper stays and the notice offers Start over. If a large font leaves
+  too little room, the page scrolls just far enough to show the pedal.
+- **Words are whole and apart at any default font from 16 to 20 pixels,** and the page never scrolls
+  sideways. That covers the title, the night's line, the billing, the buttons, and each gauge's name and
+  reading. Where the header has no room for the choice of film, that goes under the pedal.
 
 ## The rules, and how they're kept
 
@@ -226,14 +236,22 @@ its result.** For this, the browser counts the nights that have been finished un
 Both are only tested. The first is tried for every seat, scene, praise and fault, and the second all
 through generated rides.
 
+**Whenever you choose a show, you can see all that you need to ride it.** This and the rest of Small
+windows are only tested. Tests press each button in each phase, and measure about 200 windows with a touch
+screen and without. A script measures the words in some 170 windows, at fonts from 16 to 20. Touch screens
+are emulated, and a device's own typefaces may be wider than those that were measured.
+
+**After a graphics reset, every picture comes back by itself, and the show is unaffected.** This is only
+tested, by a script that crashes Chromium's graphics process before a show, in a pause and at the end.
+
 **No film is promised to let the rider keep everyone.** The studio doesn't leave out a plot for being
 hard.
 
-The rest is only tested: the films' plots, the controls, the layout and the saved scores. One test
+The rest is only tested: the films' plots, the controls and the saved scores. One test
 makes all 29,997 films. On films 1 to 3, simulated riders check that one who plans their rests can keep
 the whole village, and that one who taps through an epic can't. Page tests read the strip's bands,
-labels and trace, and two of the benches, back from the canvases. No test has a touch screen's layout,
-in which the buttons are larger. The piano's notes are tested, but nobody has listened to it.
+labels and trace, and two of the benches, back from the canvases. The piano's notes are tested, but
+nobody has listened to it.
 
 ## The code
 
@@ -241,6 +259,8 @@ in which the buttons are larger. The piano's notes are tested, but nobody has li
   has a run of them, and ledger.stet has what the browser keeps of festivals.
 - site/src/paint/ draws it. movie.stet paints any frame of a film, for both the screen and the strip.
 - site/src/cinema.stet has the page's state, and the files beside it are its views and its sound.
+- test/ has Node scripts for what a Stet test can't do, which is to change the browser's default font
+  and to reset its graphics.
 
 The page uses Stet's look and icons, and extra/data_table for a festival's nights. It leaves out these:
 - widgets/shortcuts runs a command on a key press, and the pedal has to know when a key is let go.

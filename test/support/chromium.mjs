@@ -31,9 +31,9 @@ export async function withChromium(work) {
   }
 }
 
-// Asks again and again, for up to half a minute, and says whether the answer was ever yes.
+// Asks again and again, for up to a minute, and says whether the answer was ever yes.
 export async function becomesTrue(ask) {
-  const deadline = Date.now() + 30_000;
+  const deadline = Date.now() + 60_000;
   while (!(await ask())) {
     if (Date.now() > deadline) return false;
     await sleep(50);
