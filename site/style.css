@@ -28,8 +28,8 @@ html, body {
   color: var(--cream);
 }
 
-/* The page narrows in a short window, so that the stage, the strip and the pedal all fit. Whether
-   words fit across it is asked in ems, which follow a touch screen's larger type and the default font. */
+/* The page narrows in a short window, so that the stage, the strip and the pedal all fit. Queries
+   of its width are in ems, so they follow the default font and a touch screen's larger type. */
 main {
   container: page / inline-size;
   display: grid;
@@ -101,7 +101,9 @@ h1:not(:last-child) {
 /* On a phone that's held sideways, the pedal goes beside the stage, under the right thumb. */
 @media (orientation: landscape) and (height < 520px) {
   main {
-    grid-template-columns: minmax(0, calc((var(--below-header) - 40px) * 1.775)) minmax(9.375rem, 1fr);
+    grid-template-columns:
+      minmax(0, calc((var(--below-header) - 40px) * 1.775))
+      minmax(9.375rem, 1fr);
     max-width: none;
     column-gap: 12px;
   }

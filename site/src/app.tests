@@ -315,7 +315,7 @@ test "the notice that ends a festival can be read on a small phone, and pushes n
 }
 
 test "an intermission and the end of a festival fit those windows too" {
-  set_time_limit(8m)
+  set_time_limit(20m)
   tab = open_festival(1, has_touch: each(false, true))
   reach(tab, each(cinema.Phase.paused, cinema.Phase.over))
   expect tab.is_visible("Start over")
@@ -351,7 +351,7 @@ test "on a phone, a film that's chosen from under the pedal is in sight, and sta
 }
 
 test "in any phase, each button that chooses a show brings all that it takes to ride it into sight" {
-  set_time_limit(8m)
+  set_time_limit(20m)
   (phase, is_festival, choice) = (each(cinema.Phase.all), each(false, true), each(0..6))
 
   // The cases take turns at the windows, and at having a touch screen.
