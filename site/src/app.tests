@@ -26,6 +26,19 @@ test "nothing happens until the rider pedals" {
   expect tab.texts(css(".gauge strong")) == ["100%", "0.0 fps", "0%", "12 of 12"]
 }
 
+test "before the first push, Space with a modifier, Escape and a right click all do nothing" {
+  set_time_limit(120s)
+  tab = open_cinema()
+  match each("ctrl+space", "alt+space", "meta+space", "escape", "right click") {
+    "right click" => tab.right_click("Hold to pedal")
+    keys => tab.press(keys)
+  }
+
+  wait(500ms)
+  expect tab.texts(css(".poster h2")) == ["You are the projector"]
+  expect tab.texts(css(".gauge strong")) == ["100%", "0.0 fps", "0%", "12 of 12"]
+}
+
 test "holding Space for a second spins the wheel, lights the lamp and tires the legs" {
   tab = open_cinema()
   tab.set_frame_rate(60)

@@ -1,5 +1,5 @@
 import test_tabs { css, wait }
-import ./helpers { gauge, open_festival }
+import ./helpers { gauge, open_cinema, open_festival }
 import ./rules/ledger { Ledger, finish_night }
 
 with test_tabs
@@ -20,4 +20,18 @@ test "the Legs gauge marks the night's limit as the legs tire, and has no mark i
   expect gauge(tab, "legs") == "60%"
   tab.click("Short")
   expect tab.count(css(".limit")) == 0
+}
+
+test "the Legs gauge turns red as the legs run low, and then tells of a cramp" {
+  set_time_limit(5m)
+  tab = open_cinema()
+  tab.resize(360, 700)
+  tab.set_frame_rate(50)
+  tab.key_down("space")
+  for (spell, reading, is_red) in [(9s, "28%", false), (1s, "20%", true), (3s, "Cramp!", true)] {
+    wait(spell)
+    expect gauge(tab, "legs") == reading and tab.is_visible(css(".legs.low")) == is_red
+  }
+
+  expect gauge(tab, "audience") == "1 of 12"
 }

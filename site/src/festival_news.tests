@@ -1,4 +1,4 @@
-import test_tabs { css }
+import test_tabs { BrowserTab, css, role }
 import ./helpers { billing, let_it_stall, open_festival }
 import ./rules/ledger { Ledger, finish_night }
 import ./rules/festival { rate }
@@ -26,12 +26,19 @@ test "a paper names the comings and goings, and has no table while the festival 
   expect tab.count(css("tbody tr")) == 3
 }
 
-test "the last paper lists each night's film, attendance and stars, with the total" {
-  set_time_limit(120s)
+// In festival 9999, everyone gives 5, 4, 3 and 5 stars on the first four nights, and night 5
+// stalls.
+fn open_last_paper() -> BrowserTab {
   var kept = Ledger()
   for stars in [5, 4, 3, 5] { finish_night(edit kept, 9999, stars) }
   tab = open_festival(9999, ledger: kept)
   let_it_stall(tab)
+  tab
+}
+
+test "the last paper lists each night's film, attendance and stars, with the total" {
+  set_time_limit(120s)
+  tab = open_last_paper()
   expect tab.texts(css(".ending"))
     == ["All five nights have played, so the festival ends with a total of 186 stars."]
   expect tab.texts(css("tbody td")) == [
@@ -55,4 +62,23 @@ test "the last paper lists each night's film, attendance and stars, with the tot
   expect tab.texts(css(".poster button")) == ["Start over"]
   tab.resize(320, 500)
   expect not tab.overflows_horizontally(css("html"))
+}
+
+test "the nights are a named table with headings in a wide window, and cards in a narrow one" {
+  set_time_limit(120s)
+  tab = open_last_paper()
+  tab.resize(1280, 800)
+  expect tab.name_of(role(:table)) == "The festival’s nights"
+  expect tab.texts(role(:columnheader)) == ["Film", "Attendance", "Stars"]
+
+  tab.resize(320, 500)
+  expect tab.name_of(role(:table)) == "The festival’s nights" and not tab.is_visible(css("th"))
+  for night in 1..=5 {
+    [film, attendance, stars] = tab.bounding_boxes(css("tbody tr:nth-child({night}) td"))
+      else panic("a night has three cells")
+    expect attendance.y >= film.y + film.height and attendance.x == film.x
+    expect stars.y == attendance.y and stars.x >= attendance.x + attendance.width
+  }
+
+  expect tab.texts(css("tbody td"))[1..3] == ["6", "30"]
 }

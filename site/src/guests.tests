@@ -13,6 +13,12 @@ test "the guest list gives each villager's own tastes" {
     == "Loves kisses, yawns at chases. Doesn't mind it slow. Needs a bright lamp. Dozes easily."
 }
 
+test "the guest list warns that Col. Gruff and Pip are quick to leave" {
+  notes = open_cinema().texts(css("li p"))
+  expect notes[0] == "Loves speeches, yawns at kisses. Wants the exact speed. Quick to leave."
+  expect notes[6] == "Loves chases, yawns at kisses. Laughs if it's fast. Quick to leave."
+}
+
 test "a speech at 20 frames a second makes the three brisk villagers laugh, and annoys the rest" {
   set_time_limit(120s)
   tab = open_cinema()

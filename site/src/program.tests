@@ -39,6 +39,16 @@ test "an address that names no film gets the first one" {
   expect billing(tab) == "Film No. 1" and running_order(tab).size == 6
 }
 
+test "an address with one bad part keeps the other" {
+  (address, billed, chosen) = each(
+    ("/?film=7&length=endless", "Film No. 7", "Short"),
+    ("/?film=0&length=epic", "Film No. 1", "Epic"),
+    ("/?film=pie&length=festival", "Festival No. 1", "Festival"),
+  )
+  tab = open_cinema(address)
+  expect billing(tab) == billed and tab.texts(css(".segmented [aria-pressed=true]")) == [chosen]
+}
+
 test "choosing the length that's on leaves the show running, and a new film ends it" {
   tab = open_cinema()
   tab.key_down("space")

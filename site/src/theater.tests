@@ -244,6 +244,22 @@ test "the dot is at the wheel's speed, green inside the band and red outside it"
 // This takes the strip to be close up, as it is a second into the show.
 fn dot(tab: BrowserTab) -> TestColor { color_in(tab, "#strip", 300, level(speed_of(tab))) }
 
+test "the dot goes by the exact speed, so it's red at 17.07 though the gauge rounds that to 17.0" {
+  set_time_limit(120s)
+  tab = open_cinema()
+
+  // With a picture for each tick, the pedal goes up and down just on the show's clock.
+  tab.set_frame_rate(100)
+  wait(1s)
+  tab.key_down("space")
+  wait(2s)
+  tab.key_up("space")
+  wait(600ms)
+  expect gauge(tab, "speed") == "17.0 fps" and dot(tab) == red
+  wait(20ms)
+  expect gauge(tab, "speed") == "16.9 fps" and dot(tab) == green
+}
+
 test "the dot is white before the first push, and red on a title card that has stalled" {
   set_time_limit(120s)
   tab = open_cinema()

@@ -23,6 +23,11 @@ test "a review tells its evening in order" {
       + "The kiss on the pier was so fast that it looked like two hens pecking. I went home."
 }
 
+test "a review with nothing to tell of says only that its writer was there" {
+  expect write_out(review_of(3, []), compose(1, :short), each(0..villagers.size))
+    == "A film was shown, and I was there."
+}
+
 test "the written reviews of whole shows name the scene of a walkout, and none after it" {
   show = play(each(1, 2), each(Length.short, Length.epic), each(Rider.all))
   film = show.reel.film
@@ -251,6 +256,12 @@ expect summary(58, 12, 12)
 expect summary(30, 7, 12)
   == "7 of 12 stayed to the end, and the reviews add up to 30 stars out of 60."
 
+test "one guest who stays and gives three stars is a village divided" {
+  expect headline(3, 1, 1) == "Village divided over film"
+  expect summary(3, 1, 1)
+    == "Everyone stayed to the end, and the reviews add up to 3 stars out of 5."
+}
+
 test "every sentence names its own scene once, and can't be read as naming another" {
   scenes =
     Kind.all.flat_map(kind => Place.all.map(place => Scene { kind, place, start: 0, end: 1 }))
@@ -348,6 +359,19 @@ test "a paper names who's new, who's at home and all who have gone, and only the
   expect comings_and_goings(festival) == ["Gone for good: Col. Gruff, Odile."]
   expect ending(festival)
     == "All five nights have played, so the festival ends with a total of 84 stars."
+}
+
+test "two stars from all six keep them all home, which ends the festival" {
+  var festival = Festival(1)
+  rate_alike(edit festival, 2)
+  expect headline(festival.total(), 6, 6) == "Questions asked about cyclist"
+  expect comings_and_goings(festival) == [
+    "New tomorrow: nobody.",
+    "Staying home: Col. Gruff, Mrs. Okoro, Vicar, PC Singh, Odile, Baker Bo.",
+    "Gone for good: nobody.",
+  ]
+  expect ending(festival)
+    == "Nobody is due tomorrow, so the festival ends with a total of 12 stars."
 }
 
 fn postscript_from(writer: Spectator, film: Film) -> Text? {
