@@ -67,38 +67,3 @@
   background: #ffd58c;
   box-shadow: none;
 }
-
-/* Where a gauge has no room for its name beside its reading, the reading goes underneath. */
-@media (orientation: portrait) or (height >= 520px) {
-  @container page (width < 56em) {
-    .gauge {
-      grid-template-columns: 1fr;
-      gap: 0;
-      font-size: min(0.85rem, 4.3vw);
-    }
-  }
-}
-
-@media (width < 700px) and ((orientation: portrait) or (height >= 520px)) {
-  .dashboard {
-    grid-template-columns: repeat(4, 1fr);
-    column-gap: 12px;
-  }
-
-  .big {
-    grid-area: 2 / 1 / auto / -1;
-    height: 64px;
-  }
-}
-
-@media (orientation: landscape) and (height < 520px) {
-  .dashboard { grid-template-columns: minmax(0, 1fr) }
-
-  .big {
-    padding-inline: 8px;
-    white-space: normal;
-    line-height: 1.1;
-    order: 1;
-    height: clamp(48px, 100dvh - 250px, 96px);
-  }
-}

@@ -36,32 +36,3 @@ h2 {
 }
 
 .is-festival { display: block }
-
-@media (width < 700px) and ((orientation: portrait) or (height >= 520px)) {
-  .tonight { display: block }
-
-  /* It's wider than the smallest stage, or its words would be tall enough to push the pedal out. */
-  .poster:not(.is-empty) {
-    align-content: center;
-    justify-items: center;
-    justify-self: center;
-    width: max(94%, 280px);
-    max-width: none;
-    min-height: 50%;
-    margin: 2% 0;
-    background: #0c0e1f;
-    font-size: clamp(0.75rem, 3.9cqw, 1.1rem);
-    text-align: center;
-  }
-}
-
-/* Beside the screen of a very small stage, the words would be tall enough to push the strip down. */
-@container (width < 480px) {
-  .tonight { display: block }
-
-  .poster:not(.is-empty) {
-    gap: 0.3em;
-    max-width: none;
-    padding: 0.5em 0.8em;
-  }
-}

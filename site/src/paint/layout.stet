@@ -1,4 +1,5 @@
-// Where things stand on the village green, in a wide window and in a narrow one.
+// Where things stand on the village green. site/layout.css says which layouts the page has and when
+// each applies. Sideways has the same pictures as Wide.
 import ./pen { Area, Point }
 
 pub data Layout {
@@ -32,7 +33,7 @@ const wide = Layout {
   row_gap: 58,
 }
 
-const narrow = Layout {
+const upright = Layout {
   width: 600,
   height: 620,
   horizon: 340,
@@ -47,13 +48,13 @@ const narrow = Layout {
   has_names: false,
 }
 
-// The style sheets use this same query. It leaves out a phone that's held sideways.
-pub fn is_narrow() -> Bool {
+// This repeats layout.css's query for Upright, and the tests of fit check that the two agree.
+pub fn is_upright() -> Bool {
   Window.matches_media("(width < 700px) and ((orientation: portrait) or (height >= 520px))")
 }
 
 pub fn current() -> Layout {
-  if is_narrow() { narrow } else { wide }
+  if is_upright() { upright } else { wide }
 }
 
 // The ground under a seat. Every other row is set over, so that nobody's view is blocked.

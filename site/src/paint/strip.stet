@@ -61,7 +61,7 @@ fn y_of(speed: Int) -> F64 { mix(chart_bottom, chart_top, F64(speed) / F64(top_s
 
 pub fn paint_strip(pen: Pen, show: Show, zoom: F64) {
   film = show.reel.film
-  width = if layout.is_narrow() { 480.0 } else { 1200.0 }
+  width = if layout.is_upright() { 480.0 } else { 1200.0 }
   ruler = Ruler(width, film.frame_count(), show.reel.position(), zoom)
   label_size = if show.is_under_way() {
     max(usual_label_size, fewest_label_pixels * width / pen.css_width())
