@@ -1,5 +1,4 @@
-import ./bicycle { Speed }
-import ./review { sit_through }
+import ./looks { action_of, card_of, sit_through }
 import ./tastes { Tastes }
 
 const romantic = Tastes { favorite: :kiss, bugbear: :sunset, pace: :exacting, temper: :prickly }
@@ -13,24 +12,12 @@ fn two_kisses(first: Int, second: Int) -> Film {
   film
 }
 
-pub fn look_at(
-  edit writer: Spectator,
-  film: Film,
-  scene: Int,
-  speed: Speed,
-  looks: Int,
-  is_card: Bool = false,
-) {
-  sight = Sight { scene, kind: film.scenes[scene].kind, is_card, speed, brightness: 100 }
-  for _ in 0..looks { writer.watch(sight) }
-}
-
 test "they came for the longest scene of the kind that they love, and a tie goes to the earlier" {
   (first, second, came_for) = each((101, 100, 1), (100, 100, 1), (100, 101, 3))
   var writer = Spectator(romantic)
-  sit_through(edit writer, 1, :kiss, fps: 9, looks: 10)
-  sit_through(edit writer, 2, :chase, fps: 25, looks: 10)
-  sit_through(edit writer, 3, :kiss, fps: 11, looks: 10)
+  sit_through(edit writer, action_of(1, :kiss, 9000), looks: 10)
+  sit_through(edit writer, action_of(2, :chase, 25_000), looks: 10)
+  sit_through(edit writer, action_of(3, :kiss, 11_000), looks: 10)
   expect postscript_by(writer, two_kisses(first, second))
     == Postscript { scene: came_for, tenths: if came_for == 1 { 90 } else { 110 } }
 }
@@ -42,8 +29,8 @@ test "there's no P.S. if the film has no scene of the kind that they love" {
 
 test "there's no P.S. from someone who left before their scene, even if they saw a shorter one" {
   var writer = Spectator(romantic)
-  sit_through(edit writer, 1, :kiss, fps: 9, looks: 10)
-  sit_through(edit writer, 2, :chase, fps: 0, looks: 20)
+  sit_through(edit writer, action_of(1, :kiss, 9000), looks: 10)
+  sit_through(edit writer, action_of(2, :chase, 0), looks: 20)
   expect writer.has_left() and postscript_by(writer, two_kisses(100, 101)) is none
   expect postscript_by(writer, two_kisses(100, 100)) == Postscript { scene: 1, tenths: 90 }
 }
@@ -51,7 +38,7 @@ test "there's no P.S. from someone who left before their scene, even if they saw
 test "someone who leaves on their scene's title card names it, and has no speed" {
   film = two_kisses(100, 101)
   var writer = Spectator(romantic)
-  look_at(edit writer, film, 3, speed: 1000, looks: 20, is_card: true)
+  sit_through(edit writer, card_of(3, :kiss, 1000), looks: 20)
   expect writer.has_left() and postscript_by(writer, film) == Postscript { scene: 3, tenths: none }
 }
 
@@ -67,6 +54,9 @@ test "the average is rounded once, to the nearest tenth, and a half goes up" {
 
   film = two_kisses(100, 100)
   var writer = Spectator(romantic)
-  for speed in [first, second] { look_at(edit writer, film, 1, speed: speed, looks: 1) }
+  for speed in [first, second] {
+    sit_through(edit writer, action_of(1, :kiss, speed), looks: 1)
+  }
+
   expect postscript_by(writer, film) == Postscript { scene: 1, tenths }
 }

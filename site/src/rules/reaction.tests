@@ -1,27 +1,24 @@
-import ./bicycle
+import ./looks { action_of, sit_through }
 import ./tastes { Sight, Tastes }
 
-fn after(kind: Kind, fps: Int, brightness: bicycle.Percent = 100, looks: Int = 1) -> Reaction {
+fn reaction_to(sight: Sight, looks: Int = 1) -> Reaction {
   var spectator = Spectator(Tastes { favorite: :kiss, bugbear: :speech, pace: :brisk })
-  for _ in 0..looks {
-    spectator.watch(Sight { scene: 0, kind, is_card: false, speed: fps * 1000, brightness })
-  }
-
+  sit_through(edit spectator, sight, looks)
   reaction_of(spectator)
 }
 
 test "what a spectator calls out tells the rider what to mend" {
-  expect after(:chase, fps: 10).cry == "Faster!"
-  expect after(:kiss, fps: 25).cry == "Slower!"
-  expect after(:sunset, fps: 5, brightness: 30).cry == "Too dark!"
-  expect after(:kiss, fps: 0).cry == "Pedal!"
+  expect reaction_to(action_of(0, :chase, 10_000)).cry == "Faster!"
+  expect reaction_to(action_of(0, :kiss, 25_000)).cry == "Slower!"
+  expect reaction_to(action_of(0, :sunset, 5000, brightness: 30)).cry == "Too dark!"
+  expect reaction_to(action_of(0, :kiss, 0)).cry == "Pedal!"
 }
 
 test "spectators swoon, laugh, yawn, doze and leave" {
-  expect after(:kiss, fps: 10, looks: 0) == :watching
-  expect after(:kiss, fps: 10) == :swooning
-  expect after(:kiss, fps: 15) == :laughing
-  expect after(:speech, fps: 15) == :yawning
-  expect after(:speech, fps: 15, looks: 44) == :dozing
-  expect after(:kiss, fps: 25, looks: 28) == :gone
+  expect reaction_to(action_of(0, :kiss, 10_000), looks: 0) == :watching
+  expect reaction_to(action_of(0, :kiss, 10_000)) == :swooning
+  expect reaction_to(action_of(0, :kiss, 15_000)) == :laughing
+  expect reaction_to(action_of(0, :speech, 15_000)) == :yawning
+  expect reaction_to(action_of(0, :speech, 15_000), looks: 44) == :dozing
+  expect reaction_to(action_of(0, :kiss, 25_000), looks: 28) == :gone
 }

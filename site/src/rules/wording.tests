@@ -1,7 +1,8 @@
 import ./festival { rate, rate_alike }
 import ./film { Place }
-import ./postscript { look_at, postscript_by }
-import ./review { Remark, Stars, review_by, review_of, sit_through }
+import ./looks { action_of, card_of, sit_through }
+import ./postscript { postscript_by }
+import ./review { Remark, Stars, review_by, review_of }
 import ./riders { Rider, play, play_spells, ride_spells, uneven_ride }
 import ./show { Show }
 import ./spectator { Spectator, about_to_nod_off }
@@ -184,7 +185,7 @@ test "a leaver who saw no fault for a whole second blames their last look" {
   var writer = Spectator(villagers[gruff].tastes)
   for at, scene in compose(1, :short).scenes[..5] {
     expect not writer.has_left()
-    sit_through(edit writer, at, scene.kind, fps: 30, looks: 4)
+    sit_through(edit writer, action_of(at, scene.kind, 30_000), looks: 4)
   }
 
   expect letter(writer, gruff)
@@ -193,9 +194,9 @@ test "a leaver who saw no fault for a whole second blames their last look" {
 
 test "a nap in the scene that someone left is told after their complaint, and before they go" {
   var writer = Spectator(villagers[vicar].tastes)
-  sit_through(edit writer, 0, :speech, fps: 25, looks: 37)
-  sit_through(edit writer, 5, :kiss, fps: 6, looks: 75)
-  sit_through(edit writer, 5, :kiss, fps: 25, looks: 1)
+  sit_through(edit writer, action_of(0, :speech, 25_000), looks: 37)
+  sit_through(edit writer, action_of(5, :kiss, 6000), looks: 75)
+  sit_through(edit writer, action_of(5, :kiss, 25_000), looks: 1)
   expect letter(writer, vicar)
     == (
       1,
@@ -206,9 +207,9 @@ test "a nap in the scene that someone left is told after their complaint, and be
 
 fn gruff_after_a_slip(looks: Int) -> Spectator {
   var writer = Spectator(villagers[gruff].tastes)
-  sit_through(edit writer, 0, :speech, fps: 15, looks: 20)
-  sit_through(edit writer, 0, :speech, fps: 20, looks: looks)
-  sit_through(edit writer, 1, :pie_fight, fps: 20, looks: 30)
+  sit_through(edit writer, action_of(0, :speech, 15_000), looks: 20)
+  sit_through(edit writer, action_of(0, :speech, 20_000), looks: looks)
+  sit_through(edit writer, action_of(1, :pie_fight, 20_000), looks: 30)
   writer
 }
 
@@ -228,8 +229,8 @@ test "a slip that's too brief to mention doesn't cost a scene its praise" {
 
 test "nobody praises the scene that they say they slept in" {
   var writer = Spectator(villagers[vicar].tastes)
-  sit_through(edit writer, 5, :kiss, fps: 10, looks: 5)
-  sit_through(edit writer, 5, :kiss, fps: 6, looks: 45)
+  sit_through(edit writer, action_of(5, :kiss, 10_000), looks: 5)
+  sit_through(edit writer, action_of(5, :kiss, 6000), looks: 45)
   expect letter(writer, vicar) == (5, "I had a lovely dream during the kiss on the pier.")
 }
 
@@ -434,10 +435,10 @@ test "a P.S. leaves out the title card, counts a stall, and always has one decim
 
   film = compose(1, :short)
   var writer = Spectator(villagers[odile].tastes)
-  look_at(edit writer, film, 3, speed: 20_000, looks: 6, is_card: true)
-  look_at(edit writer, film, 3, speed: first, looks: first_looks)
-  look_at(edit writer, film, 3, speed: second, looks: second_looks)
-  look_at(edit writer, film, 5, speed: 12_000, looks: 10)
+  sit_through(edit writer, card_of(3, :sunset, 20_000), looks: 6)
+  sit_through(edit writer, action_of(3, :sunset, first), looks: first_looks)
+  sit_through(edit writer, action_of(3, :sunset, second), looks: second_looks)
+  sit_through(edit writer, action_of(5, :kiss, 12_000), looks: 10)
   expect not writer.has_left()
   expect postscript_from(writer, film)
     == "P.S. I came for the sunset by the windmill, and clocked it at {speed} frames a second."
@@ -450,12 +451,15 @@ test "someone who dozed right through their scene only names it" {
   is_on_card = each(true, false)
   tastes = villagers[ned].tastes
   var writer = if is_on_card { about_to_nod_off(tastes) } else { Spectator(tastes) }
-  if not is_on_card { look_at(edit writer, film, 2, speed: 15_000, looks: 15) }
-  look_at(edit writer, film, 3, speed: 15_000, looks: 6, is_card: true)
-  look_at(edit writer, film, 3, speed: 15_000, looks: 22)
+  if not is_on_card {
+    sit_through(edit writer, action_of(2, :chase, 15_000), looks: 15)
+  }
+
+  sit_through(edit writer, card_of(3, :sunset, 15_000), looks: 6)
+  sit_through(edit writer, action_of(3, :sunset, 15_000), looks: 22)
   expect writer.is_asleep() and writer.naps == [if is_on_card { 3 } else { 2 }]
-  look_at(edit writer, film, 4, speed: 25_000, looks: 40)
-  look_at(edit writer, film, 5, speed: 10_000, looks: 40)
+  sit_through(edit writer, action_of(4, :chase, 25_000), looks: 40)
+  sit_through(edit writer, action_of(5, :kiss, 10_000), looks: 40)
   expect writer.is_watching()
   expect postscript_from(writer, film) == "P.S. I came for the sunset by the windmill."
 }
