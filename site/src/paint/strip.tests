@@ -1,4 +1,4 @@
-import ../rules/riders { opening_night, play_spells }
+import ../rules/riders { full_house, ride_in_spells }
 
 fn marks_on(show: Show, width: F64, zoom: F64) -> (List<Mark>, Point) {
   ruler = Ruler(width, show.reel.film.frame_count(), show.reel.position(), zoom)
@@ -20,7 +20,7 @@ fn expect_clear_marks(show: Show, width: F64, zoom: F64) {
 }
 
 test "after 4 seconds of pedaling, no walkout mark overlaps another, and the last reads 12" {
-  show = play_spells(1, :short, [4s])
+  show = ride_in_spells(full_house(1, :short), [4s])
   (width, zoom) = (each(480.0, 1200.0), each(0.0, 1.0))
   expect_clear_marks(show, width, zoom)
   expect marks_on(show, width, zoom).0[0].walkouts == 12
@@ -39,7 +39,7 @@ test "at no point in a ride does a mark touch another or the dot" (
   spells: List<u8>,
   is_wide: Bool,
 ) {
-  var show = opening_night(1, :short)
+  var show = full_house(1, :short)
   for i, tenths in spells + [u8(255)] {
     for _ in 0..tenths {
       for _ in 0..10 { show.run(10, i % 2 == 0) }

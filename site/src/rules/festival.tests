@@ -1,5 +1,5 @@
 import ./review { review_by }
-import ./riders { Rider, ride_out }
+import ./riders { Rider, ride_as }
 
 // `stars` are in the guest list's order, for those who are due.
 pub fn rate(edit festival: Festival, stars: [Stars], had_cramp: Bool = false) {
@@ -107,7 +107,7 @@ test "a festival goes on after an empty house, if someone is due back" {
 
 test "never letting go on night 1 charts six walkouts in 10.4 seconds, and ends the festival" {
   var festival = Festival(1)
-  show = ride_out(festival.open_doors(), :sprinter)
+  show = ride_as(:sprinter, festival.open_doors())
   expect show.readings.size == 52 and show.readings.last()?.walkouts == 6
   festival.add(Night.of(show))
   expect festival.has_ended() and festival.total() == 6
@@ -117,7 +117,7 @@ test "in a whole festival, each night counts its reviews' stars, and no leaver i
   var festival = Festival(each(1, 8, 9999)), leavers = Set<Int>(), total = 0
   rider = each(Rider.planner, Rider.tapper)
   while not festival.has_ended() {
-    show = ride_out(festival.open_doors(), rider)
+    show = ride_as(rider, festival.open_doors())
     for i, seat in show.seats {
       expect not leavers.has(seat)
       if show.audience[i].has_left() { leavers.add(seat) }

@@ -1,4 +1,5 @@
-// Ways of riding, for tests that play a whole show.
+// Two ways to ride a show to its end: as a rider who watches the screen, or blindly, in timed
+// spells.
 import ./bicycle { fps }
 import ./show { Show }
 import ./studio { FilmNumber, Length, compose }
@@ -26,15 +27,12 @@ pub const uneven_ride: List<Duration> = [
   1s, 6s, 2.5s, 1s, 0.5s, 1s, 1s, 1s, 0.5s, 1s, 1s, 5.5s, 0.5s, 2s,
 ]
 
-pub fn opening_night(number: FilmNumber, length: Length) -> Show {
+// A single show, with the whole village in its seats.
+pub fn full_house(number: FilmNumber, length: Length) -> Show {
   Show(compose(number, length), village_tastes, every_seat)
 }
 
-pub fn play(number: FilmNumber, length: Length, rider: Rider) -> Show {
-  ride_out(opening_night(number, length), rider)
-}
-
-pub fn ride_out(take show: Show, rider: Rider) -> Show {
+pub fn ride_as(rider: Rider, take show: Show) -> Show {
   while not show.is_over() {
     is_pedaling = rider.wants_to_pedal(show)
     for _ in 0..decision_ms / 10 { show.run(10, is_pedaling) }
@@ -45,11 +43,7 @@ pub fn ride_out(take show: Show, rider: Rider) -> Show {
 
 // Starts out pedaling, and lets go or pedals again at the end of each spell. The last change is for
 // good, so a ride with no spells never lets go.
-pub fn play_spells(number: FilmNumber, length: Length, spells: [Duration]) -> Show {
-  ride_spells(opening_night(number, length), spells)
-}
-
-pub fn ride_spells(take show: Show, spells: [Duration]) -> Show {
+pub fn ride_in_spells(take show: Show, spells: [Duration]) -> Show {
   var is_pedaling = true
   for spell in spells {
     for _ in 0..spell.ms() / 10 { show.run(10, is_pedaling) }

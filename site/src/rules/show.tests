@@ -1,25 +1,25 @@
-import ./riders { opening_night, play }
+import ./riders { full_house, ride_as }
 import ./studio { Length, compose }
 import ./villagers { village_tastes }
 
 test "a rider who plans their rests keeps the whole village, at every length" {
-  show = play(each(1, 2, 3), each(Length.all), :planner)
+  show = ride_as(:planner, full_house(each(1, 2, 3), each(Length.all)))
   expect show.reel.has_run_out and show.seated_count() == 12
 }
 
 test "tapping gets through a short film, but loses most of the village in an epic" {
   number = each(1, 2, 3)
-  expect play(number, :short, :tapper).seated_count() == 12
-  expect play(number, :epic, :tapper).seated_count() < 6
+  expect ride_as(:tapper, full_house(number, :short)).seated_count() == 12
+  expect ride_as(:tapper, full_house(number, :epic)).seated_count() < 6
 }
 
 test "never pedaling, or never stopping, empties the benches before the film ends" {
-  show = play(each(1, 2, 3), :short, each(riders.Rider.idler, riders.Rider.sprinter))
+  show = ride_as(each(riders.Rider.idler, riders.Rider.sprinter), full_house(each(1, 2, 3), :short))
   expect show.seated_count() == 0 and not show.reel.has_run_out
 }
 
 test "someone who sits through the last frame has stayed to the end, however cross they are" {
-  show = play(14, :short, :bolter)
+  show = ride_as(:bolter, full_house(14, :short))
 
   // The film runs out just as a look is due, and one more rushed look would be too many.
   expect show.reel.has_run_out and show.ticks % ticks_per_look == 0
@@ -28,7 +28,7 @@ test "someone who sits through the last frame has stayed to the end, however cro
 }
 
 test "a show that's over stays as it ended" {
-  ended = play(1, :short, :sprinter)
+  ended = ride_as(:sprinter, full_house(1, :short))
   var show = copy ended
   for _ in 0..100 { show.run(16, true) }
   expect show.reel == ended.reel and show.bicycle == ended.bicycle
@@ -36,13 +36,13 @@ test "a show that's over stays as it ended" {
 
 test "the show keeps to the clock, whether the screen is fast or slow" {
   step_ms = each(4, 16, 32)
-  var show = opening_night(1, :short)
+  var show = full_house(1, :short)
   for _ in 0..4000 / step_ms { show.run(step_ms, true) }
   expect 396 <= show.ticks <= 400
 }
 
 test "a browser that stutters is still given every frame to paint" (gaps: List<u16>) {
-  var show = opening_night(1, :short), painted: List<Int> = [0]
+  var show = full_house(1, :short), painted: List<Int> = [0]
   for gap in List.filled(50, u16(1000)) + gaps {
     show.run(gap, true)
     if painted.last() != show.reel.frame { painted.push(show.reel.frame) }
@@ -52,7 +52,7 @@ test "a browser that stutters is still given every frame to paint" (gaps: List<u
 }
 
 test "a spectator watching alone makes the same decisions as in the crowd" {
-  crowd = play(2, :epic, :tapper)
+  crowd = ride_as(:tapper, full_house(2, :epic))
   for spectator in crowd.audience {
     var alone = Spectator(spectator.tastes)
     for sight in spectator.seen {
@@ -70,7 +70,7 @@ test "a thin audience has its own seats and tastes, and nobody who's away is a w
   expect show.seated_count() == 2 and show.spectator_at(0) is none
   while not show.is_over() { show.run(10, true) }
 
-  crowd = play(1, :short, :sprinter)
+  crowd = ride_as(:sprinter, full_house(1, :short))
   for seat in [2, 6] { expect show.spectator_at(seat) == crowd.audience[seat] }
   expect show.readings[0].walkouts == 0 and show.readings.last()?.walkouts == 2
 }

@@ -1,4 +1,4 @@
-import ./riders { opening_night, play }
+import ./riders { full_house, ride_as }
 import ./studio { compose }
 import ./tastes { Tastes }
 import ./villagers { villagers }
@@ -40,9 +40,9 @@ test "a dim sunset turns green once whoever can't see it is asleep or gone" {
 }
 
 test "a still title card is red only from the first push until the show ends" {
-  var show = opening_night(1, :short)
+  var show = full_house(1, :short)
   expect signal_of(show) == :white
   show.run(10, true)
   expect signal_of(show) == :red
-  expect signal_of(play(1, :short, :idler)) == :white
+  expect signal_of(ride_as(:idler, full_house(1, :short))) == :white
 }

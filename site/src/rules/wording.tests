@@ -3,7 +3,7 @@ import ./film { Place }
 import ./looks { action_of, card_of, sit_through }
 import ./postscript { postscript_by }
 import ./review { Remark, Stars, review_by, review_of }
-import ./riders { Rider, play, play_spells, ride_spells, uneven_ride }
+import ./riders { Rider, full_house, ride_as, ride_in_spells, uneven_ride }
 import ./show { Show }
 import ./spectator { Spectator, about_to_nod_off }
 import ./studio { Length, compose }
@@ -30,7 +30,7 @@ test "a review with nothing to tell of says only that its writer was there" {
 }
 
 test "the written reviews of whole shows name the scene of a walkout, and none after it" {
-  show = play(each(1, 2), each(Length.short, Length.epic), each(Rider.all))
+  show = ride_as(each(Rider.all), full_house(each(1, 2), each(Length.short, Length.epic)))
   film = show.reel.film
   for seat, writer in show.audience {
     words = write_out(review_by(writer), film, seat).lower_ascii()
@@ -64,7 +64,7 @@ fn is_praising(writer: Spectator) -> Bool {
 }
 
 test "nobody praises a speech that began well, if they walked out of it" {
-  audience = play_spells(1, :short, [2s]).audience
+  audience = ride_in_spells(full_house(1, :short), [2s]).audience
   expect audience.count(is_praising) == 0
   expect letter(audience[vicar], vicar)
     == (
@@ -77,7 +77,7 @@ test "nobody praises a speech that began well, if they walked out of it" {
 }
 
 test "there's no praise from someone who only enjoyed the scene that they left" {
-  audience = play_spells(1, :short, []).audience
+  audience = ride_in_spells(full_house(1, :short), []).audience
   expect audience.count(is_praising) == 0
   expect letter(audience[rosa], rosa)
     == (
@@ -88,7 +88,7 @@ test "there's no praise from someone who only enjoyed the scene that they left" 
 }
 
 test "praise passes from the scene of a walkout to the next best" {
-  audience = play_spells(1, :short, [2s, 2s]).audience
+  audience = ride_in_spells(full_house(1, :short), [2s, 2s]).audience
   expect letter(audience[rosa], rosa)
     == (
       1,
@@ -110,7 +110,7 @@ test "everyone but Rosa finds a sprint too fast, and a few praise a speech that 
     Remark { scene: 0, point: :complaint(:too_fast) },
     Remark { scene: 1, point: :departure },
   ])
-  for seat, writer in play_spells(1, :short, []).audience[..rosa] {
+  for seat, writer in ride_in_spells(full_house(1, :short), []).audience[..rosa] {
     // Only the saintly sit through enough of the pie fight for it to cost more than the speech.
     is_saintly = villagers[seat].tastes.temper == :saintly
     expect review_by(writer)
@@ -122,7 +122,7 @@ test "everyone but Rosa finds a sprint too fast, and a few praise a speech that 
   delighted = Remark { scene: 0, point: :praise(:delighted) }
   pleased = Remark { scene: 0, point: :praise(:pleased) }
   tickled = Remark { scene: 0, point: :praise(:tickled) }
-  expect play_spells(1, :short, [2s, 2s]).audience[..rosa].map(review_by) == [
+  expect ride_in_spells(full_house(1, :short), [2s, 2s]).audience[..rosa].map(review_by) == [
     blames_speech,
     review_of(1, [left_pie_fight]),
     review_of(1, [fast_pie_fight, left_chase]),
@@ -148,13 +148,13 @@ const gruff_on_a_hurried_speech =
     + "I went home during the pie fight in the high street."
 
 test "a leaver blames the hurried speech that cost most, and not the slow look that came last" {
-  writer = play_spells(1, :short, [4s]).audience[gruff]
+  writer = ride_in_spells(full_house(1, :short), [4s]).audience[gruff]
   expect cost(writer, 0, :too_fast) == 180 and cost(writer, 1, :too_slow) == 20
   expect letter(writer, gruff) == (1, gruff_on_a_hurried_speech)
 }
 
 test "a leaver blames the scene that they left if it cost most, and the earlier one in a tie" {
-  audience = play_spells(1, :short, []).audience
+  audience = ride_in_spells(full_house(1, :short), []).audience
   expect cost(audience[vicar], 0, :too_fast) == 160 and cost(audience[vicar], 1, :too_fast) == 220
   expect letter(audience[vicar], vicar)
     == (1, "I blinked, and missed half of the pie fight in the high street. I left.")
@@ -169,14 +169,14 @@ test "a leaver blames the scene that they left if it cost most, and the earlier 
 }
 
 test "a leaver blames the worse of two faults in the scene that they left, and names it once" {
-  writer = play_spells(1, :short, [2s]).audience[lin]
+  writer = ride_in_spells(full_house(1, :short), [2s]).audience[lin]
   expect cost(writer, 0, :too_slow) == 260 and cost(writer, 0, :stalled) == 24
   expect letter(writer, lin)
     == (1, "The speech at the station was so slow that I wanted to take its pulse. I left.")
 }
 
 test "a leaver doesn't praise the speech that cost them most" {
-  writer = play_spells(1, :short, [1s, 1s, 2s]).audience[gruff]
+  writer = ride_in_spells(full_house(1, :short), [1s, 1s, 2s]).audience[gruff]
   expect cost(writer, 0, :too_fast) == 150
   expect letter(writer, gruff) == (1, gruff_on_a_hurried_speech)
 }
@@ -325,7 +325,7 @@ test "no two seats share a sentence of praise or fault, whatever they say of whi
 }
 
 test "ten letters call a hurried speech too fast in ten ways, and each says where its writer left" {
-  show = play_spells(1, :short, [4s])
+  show = ride_in_spells(full_house(1, :short), [4s])
   var complaints = List<Text>()
   for seat, writer in show.audience {
     (stars, words) = letter(writer, seat)
@@ -384,7 +384,7 @@ fn postscript_at(show: Show, seat: Int) -> Text? {
 }
 
 test "each P.S. has its own writer's scene, at the speed that they saw" {
-  show = play_spells(1, :short, uneven_ride)
+  show = ride_in_spells(full_house(1, :short), uneven_ride)
   expect show.reel.has_run_out and show.audience.sum(it => Int(review_by(it).stars)) == 31
 
   // Col. Gruff walks out during the kiss, and Gran sleeps through the first look at its action.
@@ -406,7 +406,7 @@ test "each P.S. has its own writer's scene, at the speed that they saw" {
 }
 
 test "Pip came for the later and longer chase of short No. 2" {
-  show = play(2, :short, :planner)
+  show = ride_as(:planner, full_house(2, :short))
   words = postscript_at(show, pip) else panic("there's no P.S.")
   expect not show.audience[pip].has_left()
   expect words.starts_with("P.S. I came for the chase on the pier, and clocked it at ")
@@ -419,7 +419,7 @@ test "on a festival night, Pip clocks the chase after walking out of it or of th
   expect doors.seats == [pip] and doors.bicycle.legs() == 80
 
   (lets_go, left_in, speed) = each((false, Kind.pie_fight, "26.3"), (true, Kind.chase, "6.8"))
-  show = if lets_go { ride_spells(doors, [4s]) } else { ride_spells(doors, []) }
+  show = if lets_go { ride_in_spells(doors, [4s]) } else { ride_in_spells(doors, []) }
   expect show.seated_count() == 0 and show.reel.scene().kind == left_in
   expect postscript_at(show, pip)
     == "P.S. I came for the chase by the windmill, and clocked it at {speed} frames a second."
@@ -465,7 +465,7 @@ test "someone who dozed right through their scene only names it" {
 }
 
 test "when the benches empty in the speech, only those who came for it have a P.S." {
-  show = play(1, :short, :idler)
+  show = ride_as(:idler, full_house(1, :short))
   for seat in show.seats {
     expected: Text? = if [gruff, vicar, lin].has(seat) {
       "P.S. I came for the speech at the station."
@@ -478,7 +478,7 @@ test "when the benches empty in the speech, only those who came for it have a P.
 }
 
 test "in whole shows, everyone who stayed has a P.S., and nobody's names a scene after they left" {
-  show = play(each(1, 2), each(Length.short, Length.epic), each(Rider.all))
+  show = ride_as(each(Rider.all), full_house(each(1, 2), each(Length.short, Length.epic)))
   for seat, writer in show.audience {
     words = postscript_at(show, seat)
     expect writer.has_left() or words is not none
@@ -512,7 +512,7 @@ const paper_1_1_2: [u8] = embed "papers/1_1_2.txt"
 const paper_2_2: [u8] = embed "papers/2_2.txt"
 
 test "PC Singh and Dr. Lin don't praise a speech that they mostly faulted, and Pip still does" {
-  show = play_spells(1, :short, [2s, 1.5s, 2.5s])
+  show = ride_in_spells(full_house(1, :short), [2s, 1.5s, 2.5s])
   expect [singh, lin, pip].map(seat => faults_in(show.audience[seat], 0))
     == [(15, 21), (11, 21), (8, 21)]
   expect [singh, lin, pip].map(seat => is_praising(show.audience[seat])) == [false, false, true]
@@ -520,7 +520,7 @@ test "PC Singh and Dr. Lin don't praise a speech that they mostly faulted, and P
 }
 
 test "two kinds of fault add up, so Mimi's praise moves from the pie fight to the speech" {
-  show = play_spells(1, :short, [3s, 2s, 4s])
+  show = ride_in_spells(full_house(1, :short), [3s, 2s, 4s])
   writer = show.audience[mimi]
   expect faults_in(writer, 1) == (14, 27)
   expect cost(writer, 1, :too_fast) == 110 and cost(writer, 1, :too_slow) == 30
@@ -529,17 +529,17 @@ test "two kinds of fault add up, so Mimi's praise moves from the pie fight to th
 }
 
 test "Pip still praises a speech that he faulted exactly half of" {
-  show = play_spells(1, :short, [0.5s, 0.5s, 3s])
+  show = ride_in_spells(full_house(1, :short), [0.5s, 0.5s, 3s])
   expect faults_in(show.audience[pip], 0) == (10, 20) and is_praising(show.audience[pip])
   expect_paper(show, paper_05_05_3)
 }
 
 test "those who mostly faulted the only scene that they could have praised, praise nothing" {
-  show = play_spells(1, :short, [1s, 1s, 2s])
+  show = ride_in_spells(full_house(1, :short), [1s, 1s, 2s])
   expect faults_in(show.audience[vicar], 0) == (15, 25) and not is_praising(show.audience[vicar])
   expect_paper(show, paper_1_1_2)
 
-  sprint = play_spells(1, :short, [2s, 2s])
+  sprint = ride_in_spells(full_house(1, :short), [2s, 2s])
   expect not [okoro, vicar, singh, gran].any(seat => is_praising(sprint.audience[seat]))
   expect_paper(sprint, paper_2_2)
 }
