@@ -1,7 +1,7 @@
 import test_tabs { BrowserTab, becomes_true, css, wait }
-import ./cinema { before_bos_night }
 import ./helpers { gauge, let_it_stall, open_cinema, open_festival, small_phones }
-import ./rules/ledger { Ledger, finish_night }
+import ./rules/ledger { Ledger }
+import ./rules/ratings { before_bos_night, finish_night }
 
 with test_tabs
 

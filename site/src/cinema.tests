@@ -1,20 +1,11 @@
 // These follow a festival from night to night, and through reloads and other tabs.
 import test_tabs { BrowserTab, becomes_true, css, wait }
 import ./helpers { billing, gauge, let_it_stall, open_cinema, open_festival, progress }
-import ./rules/festival { rate }
-import ./rules/ledger { finish_night }
+import ./rules/ratings { before_bos_night, before_pips_night, finish_night }
 
 with test_tabs
 
 fn notice(tab: BrowserTab) -> List<Text> { tab.texts(css(".poster h2, .poster .tonight")) }
-
-// Night 1 of festival 2 had a cramp and five walkouts, and Pip gave three stars.
-fn after_pips_night() -> Ledger {
-  var run = Festival(2), kept = Ledger()
-  rate(edit run, [1, 1, 1, 1, 1, 3], had_cramp: true)
-  expect kept.count(run)
-  kept
-}
 
 fn expect_pips_second_night(tab: BrowserTab) {
   expect billing(tab) == "Festival No. 2" and progress(tab) == "Night 2 of 5 · 8 stars so far"
@@ -89,7 +80,7 @@ test "a night counts as its show ends, so a reload with the paper up opens the n
 
 test "reloading, starting over or choosing something else only abandons the attempt" {
   set_time_limit(5m)
-  tab = open_festival(2, ledger: after_pips_night())
+  tab = open_festival(2, ledger: before_pips_night())
   expect_pips_second_night(tab)
   tab.key_down("space")
   wait(2s)
@@ -121,7 +112,7 @@ test "reloading, starting over or choosing something else only abandons the atte
 
 test "a festival night's letter has its own writer's P.S." {
   set_time_limit(5m)
-  tab = open_festival(2, ledger: after_pips_night())
+  tab = open_festival(2, ledger: before_pips_night())
   tab.resize(360, 700)
   tab.key_down("space")
   expect becomes_true(20s, () => tab.count(css("#gazette")) == 1)
@@ -131,19 +122,11 @@ test "a festival night's letter has its own writer's P.S." {
 }
 
 test "the Festival button leaves its own night running" {
-  tab = open_festival(2, ledger: after_pips_night())
+  tab = open_festival(2, ledger: before_pips_night())
   tab.key_down("space")
   wait(500ms)
   tab.click("Festival")
   expect gauge(tab, "legs") != "80%" and notice(tab).is_empty()
-}
-
-// In festival 1, only Baker Bo is due on night 2. Col. Gruff, Mrs. Okoro and the Vicar are at home.
-pub fn before_bos_night() -> Ledger {
-  var run = Festival(1), kept = Ledger()
-  rate(edit run, [2, 2, 2, 1, 1, 3])
-  expect kept.count(run)
-  kept
 }
 
 fn expect_third_night(tab: BrowserTab) {

@@ -1,6 +1,7 @@
 import test_tabs { css, wait }
 import ./helpers { gauge, open_cinema, open_festival }
-import ./rules/ledger { Ledger, finish_night }
+import ./rules/ledger { Ledger }
+import ./rules/ratings { finish_night }
 
 with test_tabs
 

@@ -1,16 +1,13 @@
 import test_tabs { BrowserTab, css, role }
 import ./helpers { billing, let_it_stall, open_festival }
-import ./rules/ledger { Ledger, finish_night }
-import ./rules/festival { rate }
+import ./rules/ledger { Ledger }
+import ./rules/ratings { before_bos_night, finish_night }
 
 with test_tabs
 
 test "a paper names the comings and goings, and has no table while the festival goes on" {
   set_time_limit(120s)
-  var run = Festival(1), kept = Ledger()
-  rate(edit run, [2, 2, 2, 1, 1, 3])
-  expect kept.count(run)
-  tab = open_festival(1, ledger: kept)
+  tab = open_festival(1, ledger: before_bos_night())
   let_it_stall(tab)
   expect tab.texts(css(".news > p")) == [
     "New tomorrow: nobody.",

@@ -1,7 +1,6 @@
 import test_tabs { css, wait }
 import ./helpers { gauge, open_cinema, open_festival }
-import ./rules/festival { Festival, rate }
-import ./rules/ledger { Ledger }
+import ./rules/ratings { after_first_night }
 
 with test_tabs
 
@@ -31,10 +30,7 @@ test "a speech at 20 frames a second makes the three brisk villagers laugh, and 
 
 test "the guest list says why each absent villager is away, and gives only the rest a mood" {
   set_time_limit(120s)
-  var festival = Festival(1), kept = Ledger()
-  rate(edit festival, [1, 5, 2, 3, 4, 5])
-  expect kept.count(festival)
-  tab = open_festival(1, ledger: kept)
+  tab = open_festival(1, ledger: after_first_night(1, [1, 5, 2, 3, 4, 5]))
   tab.key_down("space")
   wait(500ms)
   expect tab.texts(css("li.away h3"))

@@ -1,19 +1,6 @@
+import ./ratings { before_bos_night, rate, rate_alike }
 import ./review { review_by }
 import ./riders { Rider, ride_as }
-
-// `stars` are in the guest list's order, for those who are due.
-pub fn rate(edit festival: Festival, stars: [Stars], had_cramp: Bool = false) {
-  due = festival.seats_of(:due)
-  expect stars.size == due.size
-  festival.add(Night {
-    stars: every_seat.map(seat => due.find(seat).map(i => stars[i])),
-    had_cramp,
-  })
-}
-
-pub fn rate_alike(edit festival: Festival, stars: Stars, had_cramp: Bool = false) {
-  rate(edit festival, List.filled(festival.seats_of(:due).size, stars), had_cramp: had_cramp)
-}
 
 fn names(seats: [Int]) -> Text { seats.map(seat => villagers[seat].name).join(", ") }
 
@@ -98,8 +85,7 @@ test "a festival ends if everyone is staying home" {
 }
 
 test "a festival goes on after an empty house, if someone is due back" {
-  var festival = Festival(1)
-  rate(edit festival, [2, 2, 2, 1, 1, 3])
+  var festival = before_bos_night().open(1)
   expect guests(festival) == "Baker Bo"
   rate(edit festival, [1])
   expect guests(festival) == "Col. Gruff, Mrs. Okoro, Vicar"
@@ -131,7 +117,7 @@ test "in a whole festival, each night counts its reviews' stars, and no leaver i
   if rider == :planner { expect festival.nights.size == 5 } else { expect not leavers.is_empty() }
 }
 
-// The model moves people from list to list, as the ticket tells it.
+// The model moves people from list to list, as README.md tells it under "Who comes".
 test "who comes matches a plain model" (number: FilmNumber, ratings: [Stars; 54]) {
   var festival = Festival(number), queue = List.filled_by(12, i => (number - 1 + i) % 12)
   var tonight = List.filled_by(6, _ => queue.remove(0)), at_home = List<Int>()

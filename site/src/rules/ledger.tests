@@ -1,17 +1,5 @@
-import ./festival { rate_alike }
+import ./ratings { finish_night, rate_alike }
 import ./review { Stars }
-
-// Finishes the night that this festival's address opens.
-pub fn finish_night(
-  edit ledger: Ledger,
-  number: FilmNumber,
-  stars: Stars,
-  had_cramp: Bool = false,
-) {
-  var festival = ledger.open(number)
-  rate_alike(edit festival, stars, had_cramp: had_cramp)
-  expect ledger.count(festival)
-}
 
 test "only the last festival with a finished night is kept, and only until it ends" {
   var ledger = Ledger()

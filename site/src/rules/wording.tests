@@ -1,7 +1,7 @@
-import ./festival { rate, rate_alike }
 import ./film { Place }
 import ./looks { action_of, card_of, sit_through }
 import ./postscript { postscript_by }
+import ./ratings { before_pips_night, rate, rate_alike }
 import ./review { Remark, Stars, review_by, review_of }
 import ./riders { Rider, full_house, ride_as, ride_in_spells, uneven_ride }
 import ./show { Show }
@@ -413,9 +413,7 @@ test "Pip came for the later and longer chase of short No. 2" {
 }
 
 test "on a festival night, Pip clocks the chase after walking out of it or of the next scene" {
-  var festival = Festival(2)
-  rate(edit festival, [1, 1, 1, 1, 1, 3], had_cramp: true)
-  doors = festival.open_doors()
+  doors = before_pips_night().open(2).open_doors()
   expect doors.seats == [pip] and doors.bicycle.legs() == 80
 
   (lets_go, left_in, speed) = each((false, Kind.pie_fight, "26.3"), (true, Kind.chase, "6.8"))
