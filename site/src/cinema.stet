@@ -3,13 +3,13 @@ import json { Json }
 import router
 import storage
 import ./rules/festival { Festival, Night }
+import ./rules/front_page
 import ./rules/ledger { Ledger }
 import ./rules/postscript { Postscript, postscript_by }
 import ./rules/review { Review, review_by }
 import ./rules/show { Show }
 import ./rules/studio { FilmNumber, Length, another_number, compose, last_number }
 import ./rules/villagers { every_seat, village_tastes }
-import ./rules/wording
 import ./sound
 
 pub type Phase = waiting | running | paused | over
@@ -47,8 +47,8 @@ pub live postscripts: List<Postscript?> = if @phase == :over {
 }
 
 live stars = @reviews.sum(review => Int(review.stars))
-pub live headline: Text = wording.headline(@stars, @show.seated_count(), @show.audience.size)
-pub live summary = wording.summary(@stars, @show.seated_count(), @show.audience.size)
+pub live headline: Text = front_page.headline(@stars, @show.seated_count(), @show.audience.size)
+pub live summary = front_page.summary(@stars, @show.seated_count(), @show.audience.size)
 
 live bests = storage.slot("pedal-cinema-bests", Bests {})
 

@@ -1,17 +1,17 @@
-// The paper's news of a festival: who's coming tomorrow, and at the end how each night went.
+// The paper's news of a festival.
 import fields
 import extra/data_table
 import ./rules/festival { Festival }
+import ./rules/festival_report
 import ./rules/studio { compose }
-import ./rules/wording
 
 data Result { film: Text, attendance: Int, stars: Int }
 Result is fields.Fields
 
 pub view FestivalNews(festival: Festival) {
   <div class="news">
-    for line in wording.comings_and_goings(festival) { <p>{line}</p> }
-    if wording.ending(festival) is some(words) {
+    for line in festival_report.comings_and_goings(festival) { <p>{line}</p> }
+    if festival_report.ending(festival) is some(words) {
       <p class="ending">{words}</p>
       <Results festival={festival}/>
     }

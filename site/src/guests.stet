@@ -1,9 +1,9 @@
 // The guest list says what everyone likes, and how they're getting on.
 import ./cinema
 import ./portrait { Portrait }
+import ./rules/guest_notes
 import ./rules/reaction { reaction_of }
 import ./rules/villagers { villagers }
-import ./rules/wording
 
 pub view Guests() {
   <section aria-labelledby="guests">
@@ -17,7 +17,11 @@ pub view Guests() {
 view Guest(seat: Int) {
   live villager = villagers[seat]
   live reaction = cinema.show.spectator_at(seat).map(it => reaction_of(it))
-  live excuse = if cinema.festival is some(it) { wording.excuse(it.standing(seat)) } else { none }
+  live excuse = if cinema.festival is some(it) {
+    guest_notes.excuse(it.standing(seat))
+  } else {
+    none
+  }
 
   <li class.gone={@reaction == :gone} class.away={@reaction is none}>
     <Portrait villager={@villager} face={@reaction?.face else :calm}/>
@@ -27,7 +31,7 @@ view Guest(seat: Int) {
         <small class.unhappy={reaction.is_unhappy()}>{reaction.status}</small>
       }
     </h3>
-    <p>{wording.describe(@villager.tastes)}</p>
+    <p>{guest_notes.describe(@villager.tastes)}</p>
     if @excuse is some(words) { <p class="excuse">{words}</p> }
   </li>
 }

@@ -1,7 +1,7 @@
 // The notice over the stage, which says what to do whenever the film isn't running.
 import ./cinema
 import ./rules/festival { night_count }
-import ./rules/wording
+import ./rules/festival_report
 
 pub view Poster() {
   <div class="poster" role="status" class.is-empty={cinema.phase == :running}>
@@ -32,7 +32,9 @@ pub view Poster() {
       :over => {
         <h2>{cinema.headline}</h2>
         <p>{cinema.summary}</p>
-        if cinema.festival is some(it) and wording.ending(it) is some(words) { <p>{words}</p> }
+        if cinema.festival is some(it) and festival_report.ending(it) is some(words) {
+          <p>{words}</p>
+        }
         <Encore/>
       }
       :running => {}

@@ -1,11 +1,9 @@
-// The villagers' words. A sentence is given just the scene that it's about, so it can't name
-// another.
-import ./festival { Festival, Standing, night_count }
+// The words of the villagers' letters. A sentence is given just the scene that it's about, so it
+// can't name another.
 import ./film { Film, Kind, Scene }
 import ./postscript { Postscript }
 import ./review { Point, Review }
-import ./tastes { Impression, Pace, Tastes }
-import ./villagers { villagers }
+import ./tastes { Impression }
 
 // Each seat has its own way to put any praise or fault, so no paper has such a sentence twice.
 type OneForEachSeat = [Text; 12]
@@ -200,91 +198,6 @@ table when_dragged(kind: Kind) -> Str {
   :speech    => "I aged between the words"
   :kiss      => "I feared they were stuck"
   :sunset    => "I took it for a painting"
-}
-
-// What the guest list says about someone, so that the rider can plan for them.
-pub fn describe(tastes: Tastes) -> Text {
-  var habits: List<Text> = [pace_habit(tastes.pace)]
-  if tastes.eyes == :weak { habits.push("Needs a bright lamp.") }
-  if tastes.is_sleepy { habits.push("Dozes easily.") }
-  if tastes.temper == :prickly { habits.push("Quick to leave.") }
-  "Loves {plural(tastes.favorite)}, yawns at {plural(tastes.bugbear)}. {habits.join(" ")}"
-}
-
-// Why someone isn't at tonight's show.
-pub fn excuse(standing: Standing) -> Text? {
-  match standing {
-    :due => none
-    :queued(place) => "Not invited yet: No. {place} in the queue."
-    :at_home => "Staying home tonight, after giving two stars."
-    :gone => "Walked out, and gone for good."
-  }
-}
-
-table pace_habit(pace: Pace) -> Str {
-  :brisk     => "Laughs if it's fast."
-  :exacting  => "Wants the exact speed."
-  :easygoing => "Forgives a wobble."
-  :leisurely => "Doesn't mind it slow."
-}
-
-table plural(kind: Kind) -> Str {
-  :chase     => "chases"
-  :pie_fight => "pie fights"
-  :speech    => "speeches"
-  :kiss      => "kisses"
-  :sunset    => "sunsets"
-}
-
-// It goes by the average of those who came, in hundredths of a star.
-pub fn headline(stars: Int, seated: Int, came: Int) -> Str {
-  if seated == 0 { return "Film plays to empty benches" }
-  match 100 * stars / came {
-    450..=500 => "Cyclist carried home in triumph"
-    350..=449 => "A fine night at the pictures"
-    275..=349 => "Village divided over film"
-    else => "Questions asked about cyclist"
-  }
-}
-
-pub fn summary(stars: Int, seated: Int, came: Int) -> Text {
-  stayers = if seated == came {
-    "Everyone"
-  } else if seated == 0 {
-    "Nobody"
-  } else {
-    "{seated} of {came}"
-  }
-
-  "{stayers} stayed to the end, and the reviews add up to {in_stars(stars)} out of {5 * came}."
-}
-
-pub fn in_stars(count: Int) -> Text { count.with_noun("star", "stars") }
-
-// After the last night there's no tomorrow, so only those who have gone are named.
-pub fn comings_and_goings(festival: Festival) -> List<Text> {
-  gone = "Gone for good: {names(festival.seats_of(:gone))}."
-  if festival.nights.size == night_count { return [gone] }
-  [
-    "New tomorrow: {names(festival.newcomers())}.",
-    "Staying home: {names(festival.seats_of(:at_home))}.",
-    gone,
-  ]
-}
-
-fn names(seats: [Int]) -> Text {
-  if seats.is_empty() { "nobody" } else { seats.map(seat => villagers[seat].name).join(", ") }
-}
-
-pub fn ending(festival: Festival) -> Text? {
-  if not festival.has_ended() { return none }
-  why = if festival.nights.size == night_count {
-    "All five nights have played"
-  } else {
-    "Nobody is due tomorrow"
-  }
-
-  "{why}, so the festival ends with a total of {festival.total()} stars."
 }
 
 fn one_of(seat: Int, choices: [Text]) -> Text { choices[seat % choices.size] }

@@ -1,7 +1,7 @@
 import ./film { Place }
 import ./looks { action_of, card_of, sit_through }
 import ./postscript { postscript_by }
-import ./ratings { before_pips_night, rate, rate_alike }
+import ./ratings { before_pips_night }
 import ./review { Remark, Stars, review_by, review_of }
 import ./riders { Rider, full_house, ride_as, ride_in_spells, uneven_ride }
 import ./show { Show }
@@ -234,35 +234,6 @@ test "nobody praises the scene that they say they slept in" {
   expect letter(writer, vicar) == (5, "I had a lovely dream during the kiss on the pier.")
 }
 
-expect describe(Tastes { favorite: :kiss, bugbear: :chase, pace: :leisurely, eyes: :weak })
-  == "Loves kisses, yawns at chases. Doesn't mind it slow. Needs a bright lamp."
-
-expect headline(12, 0, 12) == "Film plays to empty benches"
-expect headline(54, 12, 12) == "Cyclist carried home in triumph"
-expect [53, 42].all(stars => headline(stars, 12, 12) == "A fine night at the pictures")
-expect [41, 33].all(stars => headline(stars, 12, 12) == "Village divided over film")
-expect headline(32, 7, 12) == "Questions asked about cyclist"
-
-// The average is over the four who came, and not the three who stayed.
-expect [20, 18].all(stars => headline(stars, 4, 4) == "Cyclist carried home in triumph")
-expect [17, 14].all(stars => headline(stars, 4, 4) == "A fine night at the pictures")
-expect [13, 11].all(stars => headline(stars, 3, 4) == "Village divided over film")
-expect headline(10, 3, 4) == "Questions asked about cyclist"
-
-expect summary(1, 0, 1) == "Nobody stayed to the end, and the reviews add up to 1 star out of 5."
-
-expect summary(58, 12, 12)
-  == "Everyone stayed to the end, and the reviews add up to 58 stars out of 60."
-
-expect summary(30, 7, 12)
-  == "7 of 12 stayed to the end, and the reviews add up to 30 stars out of 60."
-
-test "one guest who stays and gives three stars is a village divided" {
-  expect headline(3, 1, 1) == "Village divided over film"
-  expect summary(3, 1, 1)
-    == "Everyone stayed to the end, and the reviews add up to 3 stars out of 5."
-}
-
 test "every sentence names its own scene once, and can't be read as naming another" {
   scenes =
     Kind.all.flat_map(kind => Place.all.map(place => Scene { kind, place, start: 0, end: 1 }))
@@ -338,41 +309,6 @@ test "ten letters call a hurried speech too fast in ten ways, and each says wher
   }
 
   expect complaints.size == 10 and Set.of(complaints).size == 10
-}
-
-test "a paper names who's new, who's at home and all who have gone, and only the last has an ending" {
-  var festival = Festival(1)
-  rate(edit festival, [1, 5, 2, 3, 4, 5])
-  expect headline(festival.total(), 5, 6) == "Village divided over film"
-  expect comings_and_goings(festival)
-    == ["New tomorrow: Pip, Gran.", "Staying home: Vicar.", "Gone for good: Col. Gruff."]
-
-  // The vicar is due back, but he isn't new.
-  rate(edit festival, [3, 3, 1, 3, 3, 3])
-  expect comings_and_goings(festival)
-    == ["New tomorrow: nobody.", "Staying home: nobody.", "Gone for good: Col. Gruff, Odile."]
-
-  for stars in [Stars(3), 3, 2] {
-    expect ending(festival) is none
-    rate_alike(edit festival, stars)
-  }
-
-  expect comings_and_goings(festival) == ["Gone for good: Col. Gruff, Odile."]
-  expect ending(festival)
-    == "All five nights have played, so the festival ends with a total of 84 stars."
-}
-
-test "two stars from all six keep them all home, which ends the festival" {
-  var festival = Festival(1)
-  rate_alike(edit festival, 2)
-  expect headline(festival.total(), 6, 6) == "Questions asked about cyclist"
-  expect comings_and_goings(festival) == [
-    "New tomorrow: nobody.",
-    "Staying home: Col. Gruff, Mrs. Okoro, Vicar, PC Singh, Odile, Baker Bo.",
-    "Gone for good: nobody.",
-  ]
-  expect ending(festival)
-    == "Nobody is due tomorrow, so the festival ends with a total of 12 stars."
 }
 
 fn postscript_from(writer: Spectator, film: Film) -> Text? {
