@@ -262,10 +262,11 @@ nobody has listened to it.
 - test/ has Node scripts for what a Stet test can't do, which is to change the browser's default font
   and to reset its graphics.
 
-The page uses Stet's look and icons, and extra/data_table for a festival's nights. It leaves out these:
+The page uses Stet's look and icons. It leaves out these:
 - widgets/shortcuts runs a command on a key press, and the pedal has to know when a key is let go.
 - widgets/dialog would take the focus while the player is still tapping Space, so the pause notice and
   the reviews are in the page.
-- extra/data_table isn't used for the guests or the reviews, which are cards in seat order.
+- extra/data_table would bring the opt-out markup.attribute_text, and a festival's five nights need no
+  sorting or paging. So they're a plain table, and the guests and the reviews are cards in seat order.
 - widgets/tooltips would open over the stage in mid-ride, so the two icon buttons have plain titles,
   which tell nothing that a keyboard can't find out.

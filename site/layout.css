@@ -19,12 +19,15 @@
    Under 49em  it has none for the choice of film at all, which goes under the pedal.
    Under 18em  the four buttons for a length fit in a row only if they close up.
 
+   The paper's table of nights is under all of this, and follows only the window's width. At 48em or
+   less, festival_news.css turns its rows into cards.
+
    A rule for a view's element begins with `main`, so that it outranks the view's own sheet. */
 
 /* The header is as tall as the look's buttons, and the rest of the window is for the ride. */
 :root {
-  --header-height: 2rem;
-  --below-header: calc(100dvh - var(--header-height));
+  --button-height: 2rem;
+  --below-header: calc(100dvh - var(--button-height));
 
   /* Outside Upright, the stage is 1200 by 500 and the strip 1200 by 176. So together they're 1200 /
      676 times as wide as they're tall. */
@@ -32,7 +35,7 @@
 }
 
 @media (pointer: coarse) {
-  :root { --header-height: 2.75rem }
+  :root { --button-height: 2.75rem }
 }
 
 /* Wide */

@@ -1,12 +1,6 @@
 // The paper's news of a festival.
-import fields
-import extra/data_table
 import ./rules/festival { Festival }
 import ./rules/festival_report
-import ./rules/studio { compose }
-
-data Result { film: Text, attendance: Int, stars: Int }
-Result is fields.Fields
 
 pub view FestivalNews(festival: Festival) {
   <div class="news">
@@ -18,24 +12,33 @@ pub view FestivalNews(festival: Festival) {
   </div>
 }
 
-view Results(festival: Festival) {
-  live rows = List.filled_by(festival.nights.size, i => result_of(festival, i))
-  live columns = [
-    data_table.column("film", "Film", sortable: false),
-    data_table.column("attendance", "Attendance", sortable: false, numeric: true),
-    data_table.column("stars", "Stars", sortable: false, numeric: true),
-  ]
-  live table = data_table.table(@rows, row => row.film, @columns)
+const results_name = "The festival’s nights"
 
-  <data_table.Table table={@table} label="The festival’s nights"/>
+// In a large font the table may have to scroll sideways, so a keyboard can reach its box.
+view Results(festival: Festival) {
+  <div class="results" role="region" tabindex="0" aria-label={results_name}>
+    <table aria-label={results_name}>
+      <thead>
+        <tr>
+          <th scope="col">"Film"</th>
+          <th scope="col" class="figure">"Attendance"</th>
+          <th scope="col" class="figure">"Stars"</th>
+        </tr>
+      </thead>
+      <tbody>
+        for i, night in festival.nights key i {
+          <tr>
+            <td class="film">{festival_report.film_of(festival, i + 1)}</td>
+            <Figure label="Attendance" figure={night.attendance()}/>
+            <Figure label="Stars" figure={night.total()}/>
+          </tr>
+        }
+      </tbody>
+    </table>
+  </div>
 }
 
-fn result_of(festival: Festival, index: Int) -> Result {
-  night = festival.nights[index]
-  (number, length) = festival.film_for(index + 1)
-  Result {
-    film: "Night {index + 1}: “{compose(number, length).title}”, {length.name} No. {number}",
-    attendance: night.attendance(),
-    stars: night.total(),
-  }
+// The label shows only on a card, which has no headings above it.
+view Figure(label: Str, figure: Int) {
+  <td class="figure"><small aria-hidden="true">{label}</small><span>"{figure}"</span></td>
 }

@@ -1,7 +1,8 @@
-import test_tabs { BrowserTab, css, role }
+import test_tabs { BoundingBox, BrowserTab, css, role }
 import ./helpers { billing, let_it_stall, open_festival }
 import ./rules/ledger { Ledger }
 import ./rules/ratings { before_bos_night, finish_night }
+import ./rules/studio { compose }
 
 with test_tabs
 
@@ -61,6 +62,8 @@ test "the last paper lists each night's film, attendance and stars, with the tot
   expect not tab.overflows_horizontally(css("html"))
 }
 
+fn right_of(box: BoundingBox) -> F64 { box.x + box.width }
+
 test "the nights are a named table with headings in a wide window, and cards in a narrow one" {
   set_time_limit(120s)
   tab = open_last_paper()
@@ -68,14 +71,20 @@ test "the nights are a named table with headings in a wide window, and cards in 
   expect tab.name_of(role(:table)) == "The festival’s nights"
   expect tab.texts(role(:columnheader)) == ["Film", "Attendance", "Stars"]
 
+  // The figures are aligned to the right, so 6 ends where 12 does, and the stars end the row.
+  [six, thirty, twelve, ..] = tab.bounding_boxes(css("td span")) else panic("there are no figures")
+  table = tab.bounding_box(role(:table))
+  expect six.width < twelve.width and (right_of(six) - right_of(twelve)).abs() < 0.5
+  expect (right_of(thirty) - right_of(table)).abs() < 0.5
+
   tab.resize(320, 500)
   expect tab.name_of(role(:table)) == "The festival’s nights" and not tab.is_visible(css("th"))
   for night in 1..=5 {
     [film, attendance, stars] = tab.bounding_boxes(css("tbody tr:nth-child({night}) td"))
       else panic("a night has three cells")
     expect attendance.y >= film.y + film.height and attendance.x == film.x
-    expect stars.y == attendance.y and stars.x >= attendance.x + attendance.width
+    expect stars.y == attendance.y and stars.x >= right_of(attendance)
   }
 
-  expect tab.texts(css("tbody td"))[1..3] == ["6", "30"]
+  expect tab.texts(css("tbody td"))[1..3] == ["Attendance 6", "Stars 30"]
 }

@@ -1,5 +1,6 @@
 // What the paper says of a festival: who's coming tomorrow, and at the end how each night went.
-import ./festival { Festival, night_count }
+import ./festival { Festival, NightNumber, night_count }
+import ./studio { compose }
 import ./villagers { villagers }
 
 // After the last night there's no tomorrow, so only those who have gone are named.
@@ -26,4 +27,9 @@ pub fn ending(festival: Festival) -> Text? {
   }
 
   "{why}, so the festival ends with a total of {festival.total()} stars."
+}
+
+pub fn film_of(festival: Festival, night: NightNumber) -> Text {
+  (number, length) = festival.film_for(night)
+  "Night {night}: “{compose(number, length).title}”, {length.name} No. {number}"
 }
