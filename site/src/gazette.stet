@@ -18,7 +18,11 @@ pub view Gazette() {
     if cinema.festival is some(festival) { <FestivalNews festival={festival}/> }
     <div class="letters">
       for i, review in cinema.reviews key i {
-        <Letter seat={cinema.show.seats[i]} review={review} postscript={cinema.postscripts[i]}/>
+        <Letter
+          seat={cinema.show.audience[i].seat}
+          review={review}
+          postscript={cinema.postscripts[i]}
+        />
       }
     </div>
   </section>

@@ -33,8 +33,8 @@ pub fn paint_crowd(pen: Pen, layout: Layout, show: Show, seconds: F64, seconds_g
   }
 
   // These come last, so that the front row doesn't hide them.
-  for i, spectator in show.audience {
-    seat = show.seats[i]
+  for spectator in show.audience {
+    seat = spectator.seat
     pen.at(layout.seat(seat), () => {
       if spectator.has_left() {
         paint_leaving(pen, seat, seconds_gone[seat])

@@ -24,13 +24,9 @@ pub fn Stage.follow(edit self, show: Show, elapsed_seconds: F64) {
   if show.bicycle.is_pushing { @crank_angle -= (position - @position) * 0.55 }
   @position = position
   @seconds += elapsed_seconds
-  for i, spectator in show.audience {
-    seat = show.seats[i]
-    @seconds_gone[seat] = if spectator.has_left() {
-      @seconds_gone[seat] + elapsed_seconds
-    } else {
-      0.0
-    }
+  for spectator in show.audience {
+    edit gone = @seconds_gone[spectator.seat]
+    gone = if spectator.has_left() { gone + elapsed_seconds } else { 0.0 }
   }
 }
 

@@ -26,7 +26,10 @@ pub Night is Json
 
 pub fn Night.of(show: Show) -> Night {
   // Nobody who was away has a say, and one star means just that someone walked out.
-  claim every seat in 0..villagers.size { (result.stars[seat] is none) == not show.seats.has(seat) }
+  claim every seat in 0..villagers.size {
+    (result.stars[seat] is none) == not show.taken_seats().has(seat)
+  }
+
   claim every seat in 0..villagers.size {
     (result.stars[seat] == 1) == (show.spectator_at(seat) is some(it) and it.has_left())
   }
@@ -114,12 +117,15 @@ pub fn Festival.open_doors(self) -> Show {
 
   // Nobody who has walked out is let in again.
   claim every night in @nights {
-    every seat in result.seats { night.stars[seat] != 1 }
+    every seat in result.taken_seats() { night.stars[seat] != 1 }
   }
 
   // Just those who are due come, and each has their own tastes.
-  claim every seat in 0..villagers.size { result.seats.has(seat) == (@standing(seat) == :due) }
-  claim every i, seat in result.seats { result.audience[i].tastes == villagers[seat].tastes }
+  claim every seat in 0..villagers.size {
+    result.taken_seats().has(seat) == (@standing(seat) == :due)
+  }
+
+  claim every spectator in result.audience { spectator.tastes == villagers[spectator.seat].tastes }
 
   // Only last night's cramp counts against the legs.
   spec penalty = if @nights.last() is some(last_night) and last_night.had_cramp { 10 } else { 0 }

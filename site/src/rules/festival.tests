@@ -4,13 +4,13 @@ import ./riders { Rider, ride_as }
 
 fn names(seats: [Int]) -> Text { seats.map(seat => villagers[seat].name).join(", ") }
 
-fn guests(festival: Festival) -> Text { names(festival.open_doors().seats) }
+fn guests(festival: Festival) -> Text { names(festival.open_doors().taken_seats()) }
 
 test "festivals 1 and 13 open with the first six villagers, a short film and fresh legs" {
   number = each(1, 13)
   show = Festival(number).open_doors()
   expect show.reel.film == compose(number, :short) and show.bicycle.legs() == 100
-  expect names(show.seats) == "Col. Gruff, Mrs. Okoro, Vicar, PC Singh, Odile, Baker Bo"
+  expect names(show.taken_seats()) == "Col. Gruff, Mrs. Okoro, Vicar, PC Singh, Odile, Baker Bo"
 }
 
 test "festival 9999 goes round the guest list, and counts its films on from 1" {
@@ -47,7 +47,7 @@ test "a night that's ridden by turns has a cramp, five walkouts, and three stars
 
   next = festival.open_doors()
   expect next.reel.film == compose(3, :short) and next.bicycle.legs() == 80
-  expect names(next.seats) == "Pip"
+  expect names(next.taken_seats()) == "Pip"
 }
 
 test "reviews send people home and bring them in, and a cramp costs only the next night" {
@@ -104,10 +104,10 @@ test "in a whole festival, each night counts its reviews' stars, and no leaver i
   rider = each(Rider.planner, Rider.tapper)
   while not festival.has_ended() {
     show = ride_as(rider, festival.open_doors())
-    for i, seat in show.seats {
-      expect not leavers.has(seat)
-      if show.audience[i].has_left() { leavers.add(seat) }
-      total += review_by(show.audience[i]).stars
+    for spectator in show.audience {
+      expect not leavers.has(spectator.seat)
+      if spectator.has_left() { leavers.add(spectator.seat) }
+      total += review_by(spectator).stars
     }
 
     festival.add(Night.of(show))
@@ -125,7 +125,7 @@ test "who comes matches a plain model" (number: FilmNumber, ratings: [Stars; 54]
   for _ in 0..5 {
     if tonight.is_empty() { break }
     tonight.sort()
-    expect not festival.has_ended() and festival.open_doors().seats == tonight
+    expect not festival.has_ended() and festival.open_doors().taken_seats() == tonight
 
     stars = ratings[written..written + tonight.size]
     written += tonight.size

@@ -14,7 +14,7 @@ fn two_kisses(first: Int, second: Int) -> Film {
 
 test "they came for the longest scene of the kind that they love, and a tie goes to the earlier" {
   (first, second, came_for) = each((101, 100, 1), (100, 100, 1), (100, 101, 3))
-  var writer = Spectator(romantic)
+  var writer = Spectator(romantic, seat: 0)
   sit_through(edit writer, action_of(1, :kiss, 9000), looks: 10)
   sit_through(edit writer, action_of(2, :chase, 25_000), looks: 10)
   sit_through(edit writer, action_of(3, :kiss, 11_000), looks: 10)
@@ -23,12 +23,12 @@ test "they came for the longest scene of the kind that they love, and a tie goes
 }
 
 test "there's no P.S. if the film has no scene of the kind that they love" {
-  writer = Spectator(Tastes { ..romantic, favorite: :pie_fight })
+  writer = Spectator(Tastes { ..romantic, favorite: :pie_fight }, seat: 0)
   expect postscript_by(writer, two_kisses(100, 100)) is none
 }
 
 test "there's no P.S. from someone who left before their scene, even if they saw a shorter one" {
-  var writer = Spectator(romantic)
+  var writer = Spectator(romantic, seat: 0)
   sit_through(edit writer, action_of(1, :kiss, 9000), looks: 10)
   sit_through(edit writer, action_of(2, :chase, 0), looks: 20)
   expect writer.has_left() and postscript_by(writer, two_kisses(100, 101)) is none
@@ -37,7 +37,7 @@ test "there's no P.S. from someone who left before their scene, even if they saw
 
 test "someone who leaves on their scene's title card names it, and has no speed" {
   film = two_kisses(100, 101)
-  var writer = Spectator(romantic)
+  var writer = Spectator(romantic, seat: 0)
   sit_through(edit writer, card_of(3, :kiss, 1000), looks: 20)
   expect writer.has_left() and postscript_by(writer, film) == Postscript { scene: 3, tenths: none }
 }
@@ -53,7 +53,7 @@ test "the average is rounded once, to the nearest tenth, and a half goes up" {
   )
 
   film = two_kisses(100, 100)
-  var writer = Spectator(romantic)
+  var writer = Spectator(romantic, seat: 0)
   for speed in [first, second] {
     sit_through(edit writer, action_of(1, :kiss, speed), looks: 1)
   }

@@ -2,7 +2,7 @@ import ./looks { action_of, sit_through }
 import ./tastes { Sight, Tastes }
 
 fn reaction_to(sight: Sight, looks: Int = 1) -> Reaction {
-  var spectator = Spectator(Tastes { favorite: :kiss, bugbear: :speech, pace: :brisk })
+  var spectator = Spectator(Tastes { favorite: :kiss, bugbear: :speech, pace: :brisk }, seat: 0)
   sit_through(edit spectator, sight, looks)
   reaction_of(spectator)
 }

@@ -18,18 +18,18 @@ pub data Reading { position: F64, speed: Speed, walkouts: Int }
 
 pub type Show {
   pub readonly reel: Reel,
+  // Someone who's away has no part in a show, so a position in this list isn't a seat.
   pub readonly audience: List<Spectator>,
-  // This says where each of the audience sits. Someone who's away has no part in a show.
-  pub readonly seats: List<Int>,
   pub readonly bicycle: Bicycle,
   pub readonly readings: List<Reading> = [],
   ticks: Int = 0,
   lag_ms: Int = 0,
 }
   // Nobody joins the audience or changes seats, and the legs keep the limit that they began with.
-  claim @seats.size == @audience.size
   claim every method {
-    identical(@seats, old @seats) and @bicycle.limit == old @bicycle.limit
+    @audience.size == old @audience.size
+      and @bicycle.limit == old @bicycle.limit
+      and every i, spectator in old @audience { @audience[i].seat == spectator.seat }
   }
   // Nobody has been there for a scene that hasn't played yet.
   claim every spectator in @audience { spectator.last_scene <= @reel.scene_index }
@@ -69,20 +69,26 @@ pub fn Show.new(take film: Film, tastes: [Tastes], seats: [Int], limit: LegLimit
   claim result.bicycle.limit == limit and result.bicycle.legs() == limit
 
   // Everyone arrives with their own tastes, awake, and having seen nothing.
-  claim result.seats == seats
-  claim every i, spectator in result.audience {
-    spectator.tastes == tastes[seats[i]] and spectator.seen.is_empty() and not spectator.is_asleep()
+  claim result.taken_seats() == seats
+  claim every spectator in result.audience {
+    spectator.tastes == tastes[spectator.seat]
+      and spectator.seen.is_empty()
+      and not spectator.is_asleep()
   }
 
-  audience = seats.map(seat => Spectator(tastes[seat]))
-  Show { reel: Reel(film), audience, seats, bicycle: Bicycle(limit: limit) }
+  audience = seats.map(seat => Spectator(tastes[seat], seat))
+  Show { reel: Reel(film), audience, bicycle: Bicycle(limit: limit) }
 }
+
+// The seats of all who came, including those who have since left.
+pub fn Show.taken_seats(self) -> List<Int> { @audience.map(spectator => spectator.seat) }
 
 // This is none for someone who's away, and not for someone who came and then left.
 pub fn Show.spectator_at(self, seat: Int) -> read Spectator? {
-  claim (result is none) == not @seats.has(seat)
+  claim (result is none) == not @taken_seats().has(seat)
+  claim if result is some(spectator) { spectator.seat == seat }
 
-  @audience[try @seats.find(seat)]
+  @audience.first_where(spectator => spectator.seat == seat)
 }
 
 pub fn Show.seated_count(self) -> Int { @audience.count(spectator => not spectator.has_left()) }
@@ -137,8 +143,8 @@ pub fn Show.run(edit self, elapsed_ms: Int, is_pedaling: Bool) {
   claim before Bicycle.tick(_, is_asked) { is_asked == is_pedaling }
 
   claim @audience.size == old @audience.size
-  claim every seat, spectator in old @audience {
-    if spectator.has_left() { identical(@audience[seat], spectator) }
+  claim every i, spectator in old @audience {
+    if spectator.has_left() { identical(@audience[i], spectator) }
   }
 
   // The audience takes a look at every 20th tick of the film, and nothing else changes them.
@@ -188,8 +194,8 @@ fn Show.tick(edit self, is_pedaling: Bool) {
 fn show_to(edit audience: List<Spectator>, sight: Sight) {
   proved require every spectator in audience { spectator.last_scene <= sight.scene }
   claim have_looked(old audience, audience, sight)
-  claim every seat, spectator in old audience {
-    spectator.has_left() or audience[seat].looks_sat_through() == spectator.looks_sat_through() + 1
+  claim every i, spectator in old audience {
+    spectator.has_left() or audience[i].looks_sat_through() == spectator.looks_sat_through() + 1
   }
 
   for edit spectator in audience { spectator.watch(sight) }
@@ -202,16 +208,18 @@ spec fn Show.film_ticks(self) -> Int {
 
 spec fn have_looked(before: [Spectator], after: [Spectator], on_screen: Sight) -> Bool {
   after.size == before.size
-    and every seat, spectator in before { has_looked(spectator, after[seat], on_screen) }
+    and every i, spectator in before { has_looked(spectator, after[i], on_screen) }
 }
 
-// A spectator keeps their tastes, and sees what's on the screen unless they're asleep. That scene
-// is their last so far, and any new nap is in it. Once they've left, nothing about them changes.
+// A spectator keeps their seat and their tastes, and sees what's on the screen unless they're
+// asleep. That scene is their last so far, and any new nap is in it. Once they've left, nothing
+// about them changes.
 spec fn has_looked(before: Spectator, after: Spectator, on_screen: Sight) -> Bool {
   if before.has_left() { return identical(after, before) }
 
   nods_off = after.is_asleep() and not before.is_asleep()
-  after.tastes == before.tastes
+  after.seat == before.seat
+    and after.tastes == before.tastes
     and after.last_scene == on_screen.scene
     and after.seen == (if before.is_asleep() { before.seen } else { before.seen + [on_screen] })
     and after.naps == (if nods_off { before.naps + [on_screen.scene] } else { before.naps })

@@ -54,7 +54,7 @@ test "a browser that stutters is still given every frame to paint" (gaps: List<u
 test "a spectator watching alone makes the same decisions as in the crowd" {
   crowd = ride_as(:tapper, full_house(2, :epic))
   for spectator in crowd.audience {
-    var alone = Spectator(spectator.tastes)
+    var alone = Spectator(spectator.tastes, spectator.seat)
     for sight in spectator.seen {
       while alone.is_asleep() { alone.watch(Sight { ..sight, speed: 0, brightness: 0 }) }
       expect not alone.has_left()
@@ -67,10 +67,10 @@ test "a spectator watching alone makes the same decisions as in the crowd" {
 
 test "a thin audience has its own seats and tastes, and nobody who's away is a walkout" {
   var show = Show(compose(1, :short), village_tastes, [2, 6])
-  expect show.seated_count() == 2 and show.spectator_at(0) is none
+  expect show.taken_seats() == [2, 6] and show.seated_count() == 2 and show.spectator_at(0) is none
   while not show.is_over() { show.run(10, true) }
 
   crowd = ride_as(:sprinter, full_house(1, :short))
-  for seat in [2, 6] { expect show.spectator_at(seat) == crowd.audience[seat] }
+  for seat in [2, 6] { expect show.spectator_at(seat) == crowd.spectator_at(seat) }
   expect show.readings[0].walkouts == 0 and show.readings.last()?.walkouts == 2
 }

@@ -5,6 +5,8 @@ import ./tastes { Sight, Tastes }
 const nap_length = 30
 
 pub type Spectator {
+  // A seat is a villager's own bench, numbered in the guest list's order, whoever else has come.
+  pub readonly seat: Int,
   pub readonly tastes: Tastes,
   pub readonly goodwill: Int,
   // These are the looks that they took with their eyes open.
@@ -52,11 +54,12 @@ pub spec fn Spectator.looks_sat_through(self) -> Int {
   @seen.size + nap_length * @naps.size - @nap_left
 }
 
-pub fn Spectator.new(tastes: Tastes) -> Spectator {
+pub fn Spectator.new(tastes: Tastes, seat: Int) -> Spectator {
   claim not result.has_left() and result.seen.is_empty() and result.last_scene == 0
   claim result.tastes == tastes and result.naps.is_empty() and not result.is_asleep()
+  claim result.seat == seat
 
-  Spectator { tastes, goodwill: tastes.temper.patience }
+  Spectator { seat, tastes, goodwill: tastes.temper.patience }
 }
 
 pub fn Spectator.has_left(self) -> Bool {
@@ -98,7 +101,7 @@ pub fn Spectator.watch(edit self, sight: Sight) {
   claim if is_looking and @is_asleep() { @nap_left == 30 }
   claim if old @is_asleep() and not old @has_left() { @nap_left == old @nap_left - 1 }
 
-  claim @tastes == old @tastes
+  claim @tastes == old @tastes and @seat == old @seat
   claim old @has_left() or @looks_sat_through() == old @looks_sat_through() + 1
 
   if @has_left() { return }

@@ -7,12 +7,13 @@ const perfect = Sight { ..rushed, speed: 15_000 }
 const dragging = Sight { ..rushed, speed: 10_000 }
 
 // Their next look sends them to sleep, unless it livens them up.
-pub fn about_to_nod_off(tastes: Tastes) -> Spectator {
-  Spectator { ..Spectator(tastes), drowsiness: nods_off_at(tastes) }
+pub fn about_to_nod_off(spectator: Spectator) -> Spectator {
+  Spectator { ..spectator, drowsiness: nods_off_at(spectator.tastes) }
 }
 
 test "a prickly spectator leaves at the twentieth rushed look, and a saintly one stays" {
-  var prickly = Spectator(critic), saintly = Spectator(Tastes { ..critic, temper: :saintly })
+  var prickly = Spectator(critic, seat: 0)
+  var saintly = Spectator(Tastes { ..critic, temper: :saintly }, seat: 0)
   sit_through(edit prickly, rushed, looks: 19)
   expect not prickly.has_left()
   sit_through(edit prickly, rushed, looks: 1)
@@ -24,7 +25,7 @@ test "a prickly spectator leaves at the twentieth rushed look, and a saintly one
 }
 
 test "a good stretch wins goodwill back, but it can't be saved up" {
-  var spectator = Spectator(critic)
+  var spectator = Spectator(critic, seat: 0)
   sit_through(edit spectator, rushed, looks: 10)
   sit_through(edit spectator, perfect, looks: 5)
   expect spectator.goodwill == 130
@@ -33,7 +34,7 @@ test "a good stretch wins goodwill back, but it can't be saved up" {
 }
 
 test "a sleepy spectator nods off at a dragging scene, and holds nothing against you while asleep" {
-  var spectator = Spectator(Tastes { ..critic, is_sleepy: true })
+  var spectator = Spectator(Tastes { ..critic, is_sleepy: true }, seat: 0)
   sit_through(edit spectator, dragging, looks: 15)
   expect spectator.is_asleep() and spectator.naps == [0] and spectator.goodwill == 50
   sit_through(edit spectator, Sight { ..rushed, speed: 0, brightness: 0 }, looks: 30)
@@ -41,7 +42,7 @@ test "a sleepy spectator nods off at a dragging scene, and holds nothing against
 }
 
 test "a nap belongs to the scene where it began, even if it lasts into the next" {
-  var spectator = Spectator(Tastes { ..critic, is_sleepy: true })
+  var spectator = Spectator(Tastes { ..critic, is_sleepy: true }, seat: 0)
   sit_through(edit spectator, Sight { ..dragging, scene: 1 }, looks: 14)
   sit_through(edit spectator, Sight { ..dragging, scene: 2 }, looks: 1)
   sit_through(edit spectator, Sight { ..perfect, scene: 3 }, looks: 29)
@@ -51,7 +52,7 @@ test "a nap belongs to the scene where it began, even if it lasts into the next"
 test "a dull scene puts the sleepy to sleep in 3 seconds, and anyone else in 9" {
   (is_sleepy, looks) = each((true, 15), (false, 44))
   dull = Sight { ..perfect, kind: :kiss, speed: 10_000 }
-  var spectator = Spectator(Tastes { ..critic, is_sleepy })
+  var spectator = Spectator(Tastes { ..critic, is_sleepy }, seat: 0)
   sit_through(edit spectator, dull, looks: looks - 1)
   expect not spectator.is_asleep()
   sit_through(edit spectator, dull, looks: 1)
@@ -72,7 +73,7 @@ test "each kind of sight costs or earns so much goodwill" {
   )
 
   // A fair temper has 280, and the first look takes 10 so that there's room to earn some back.
-  var spectator = Spectator(Tastes { ..critic, pace: :brisk, temper: :fair })
+  var spectator = Spectator(Tastes { ..critic, pace: :brisk, temper: :fair }, seat: 0)
   sit_through(edit spectator, dragging, looks: 1)
   sit_through(edit spectator, sight, looks: 1)
   expect spectator.goodwill == 270 + change

@@ -182,7 +182,7 @@ test "a leaver doesn't praise the speech that cost them most" {
 }
 
 test "a leaver who saw no fault for a whole second blames their last look" {
-  var writer = Spectator(villagers[gruff].tastes)
+  var writer = Spectator(villagers[gruff].tastes, gruff)
   for at, scene in compose(1, :short).scenes[..5] {
     expect not writer.has_left()
     sit_through(edit writer, action_of(at, scene.kind, 30_000), looks: 4)
@@ -193,7 +193,7 @@ test "a leaver who saw no fault for a whole second blames their last look" {
 }
 
 test "a nap in the scene that someone left is told after their complaint, and before they go" {
-  var writer = Spectator(villagers[vicar].tastes)
+  var writer = Spectator(villagers[vicar].tastes, vicar)
   sit_through(edit writer, action_of(0, :speech, 25_000), looks: 37)
   sit_through(edit writer, action_of(5, :kiss, 6000), looks: 75)
   sit_through(edit writer, action_of(5, :kiss, 25_000), looks: 1)
@@ -206,7 +206,7 @@ test "a nap in the scene that someone left is told after their complaint, and be
 }
 
 fn gruff_after_a_slip(looks: Int) -> Spectator {
-  var writer = Spectator(villagers[gruff].tastes)
+  var writer = Spectator(villagers[gruff].tastes, gruff)
   sit_through(edit writer, action_of(0, :speech, 15_000), looks: 20)
   sit_through(edit writer, action_of(0, :speech, 20_000), looks: looks)
   sit_through(edit writer, action_of(1, :pie_fight, 20_000), looks: 30)
@@ -228,7 +228,7 @@ test "a slip that's too brief to mention doesn't cost a scene its praise" {
 }
 
 test "nobody praises the scene that they say they slept in" {
-  var writer = Spectator(villagers[vicar].tastes)
+  var writer = Spectator(villagers[vicar].tastes, vicar)
   sit_through(edit writer, action_of(5, :kiss, 10_000), looks: 5)
   sit_through(edit writer, action_of(5, :kiss, 6000), looks: 45)
   expect letter(writer, vicar) == (5, "I had a lovely dream during the kiss on the pier.")
@@ -350,7 +350,7 @@ test "Pip came for the later and longer chase of short No. 2" {
 
 test "on a festival night, Pip clocks the chase after walking out of it or of the next scene" {
   doors = before_pips_night().open(2).open_doors()
-  expect doors.seats == [pip] and doors.bicycle.legs() == 80
+  expect doors.taken_seats() == [pip] and doors.bicycle.legs() == 80
 
   (lets_go, left_in, speed) = each((false, Kind.pie_fight, "26.3"), (true, Kind.chase, "6.8"))
   show = if lets_go { ride_in_spells(doors, [4s]) } else { ride_in_spells(doors, []) }
@@ -368,7 +368,7 @@ test "a P.S. leaves out the title card, counts a stall, and always has one decim
   )
 
   film = compose(1, :short)
-  var writer = Spectator(villagers[odile].tastes)
+  var writer = Spectator(villagers[odile].tastes, odile)
   sit_through(edit writer, card_of(3, :sunset, 20_000), looks: 6)
   sit_through(edit writer, action_of(3, :sunset, first), looks: first_looks)
   sit_through(edit writer, action_of(3, :sunset, second), looks: second_looks)
@@ -383,9 +383,10 @@ test "someone who dozed right through their scene only names it" {
 
   // A title card makes nobody drowsier, so in a real show he'd have to nod off just before it.
   is_on_card = each(true, false)
-  tastes = villagers[ned].tastes
-  var writer = if is_on_card { about_to_nod_off(tastes) } else { Spectator(tastes) }
-  if not is_on_card {
+  var writer = Spectator(villagers[ned].tastes, ned)
+  if is_on_card {
+    writer = about_to_nod_off(writer)
+  } else {
     sit_through(edit writer, action_of(2, :chase, 15_000), looks: 15)
   }
 
@@ -400,7 +401,7 @@ test "someone who dozed right through their scene only names it" {
 
 test "when the benches empty in the speech, only those who came for it have a P.S." {
   show = ride_as(:idler, full_house(1, :short))
-  for seat in show.seats {
+  for seat in show.taken_seats() {
     expected: Text? = if [gruff, vicar, lin].has(seat) {
       "P.S. I came for the speech at the station."
     } else {
