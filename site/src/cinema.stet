@@ -5,8 +5,7 @@ import storage
 import ./rules/festival { Festival, Night }
 import ./rules/front_page
 import ./rules/ledger { Ledger }
-import ./rules/postscript { Postscript, postscript_by }
-import ./rules/review { Review, review_by }
+import ./rules/letter { Letter, letter_from }
 import ./rules/show { Show }
 import ./rules/studio { FilmNumber, Length, another_number, compose, last_number }
 import ./rules/villagers { every_seat, village_tastes }
@@ -38,15 +37,13 @@ pub live is_pedaling = not @holders.is_empty()
 pub live festival: Festival? = if @bill is :festival(it) { it } else { none }
 pub live night = (@festival?.nights.size else 0) + if @phase == :over { 0 } else { 1 }
 
-pub live reviews: List<Review> = if @phase == :over { @show.audience.map(review_by) } else { [] }
-
-pub live postscripts: List<Postscript?> = if @phase == :over {
-  @show.audience.map(it => postscript_by(it, @show.reel.film))
+pub live letters: List<Letter> = if @phase == :over {
+  @show.audience.map(it => letter_from(it, @show.reel.film))
 } else {
   []
 }
 
-live stars = @reviews.sum(review => Int(review.stars))
+live stars = @letters.sum(letter => Int(letter.stars))
 pub live headline: Text = front_page.headline(@stars, @show.seated_count(), @show.audience.size)
 pub live summary = front_page.summary(@stars, @show.seated_count(), @show.audience.size)
 

@@ -2,11 +2,9 @@
 import ./cinema
 import ./festival_news { FestivalNews }
 import ./portrait { Portrait }
-import ./rules/postscript { Postscript }
+import ./rules/letter { Letter }
 import ./rules/reaction { face_for }
-import ./rules/review { Review }
 import ./rules/villagers { villagers }
-import ./rules/wording
 
 pub view Gazette() {
   <section id="gazette" class="light" tabindex="-1" aria-label="The reviews">
@@ -17,31 +15,23 @@ pub view Gazette() {
     </header>
     if cinema.festival is some(festival) { <FestivalNews festival={festival}/> }
     <div class="letters">
-      for i, review in cinema.reviews key i {
-        <Letter
-          seat={cinema.show.audience[i].seat}
-          review={review}
-          postscript={cinema.postscripts[i]}
-        />
-      }
+      for letter in cinema.letters { <PrintedLetter letter={letter}/> }
     </div>
   </section>
 }
 
-view Letter(seat: Int, review: Review, postscript: Postscript?) {
-  live villager = villagers[seat]
+view PrintedLetter(letter: Letter) {
+  live writer = villagers[letter.seat]
 
   <article>
-    <Portrait villager={@villager} face={face_for(review.stars)}/>
+    <Portrait villager={@writer} face={face_for(letter.stars)}/>
     <h3>
-      {@villager.name}
-      <span class="stars" role="img" aria-label={review.stars.with_noun("star", "stars")}>
-        "{"★".repeat(review.stars)}{"☆".repeat(5 - review.stars)}"
+      {@writer.name}
+      <span class="stars" role="img" aria-label={letter.stars.with_noun("star", "stars")}>
+        "{"★".repeat(letter.stars)}{"☆".repeat(5 - letter.stars)}"
       </span>
     </h3>
-    <p>"{wording.write_out(review, cinema.show.reel.film, seat)} " <i>{@villager.sign_off}</i></p>
-    if postscript is some(it) {
-      <footer>{wording.write_postscript(it, cinema.show.reel.film)}</footer>
-    }
+    <p>"{letter.body} " <i>{@writer.sign_off}</i></p>
+    if letter.postscript is some(words) { <footer>{words}</footer> }
   </article>
 }

@@ -1,6 +1,6 @@
 import ./film { Place }
+import ./letter { letter_from }
 import ./looks { action_of, card_of, sit_through }
-import ./postscript { postscript_by }
 import ./ratings { before_pips_night }
 import ./review { Remark, Stars, review_by, review_of }
 import ./riders { Rider, full_house, ride_as, ride_in_spells, uneven_ride }
@@ -32,8 +32,8 @@ test "a review with nothing to tell of says only that its writer was there" {
 test "the written reviews of whole shows name the scene of a walkout, and none after it" {
   show = ride_as(each(Rider.all), full_house(each(1, 2), each(Length.short, Length.epic)))
   film = show.reel.film
-  for seat, writer in show.audience {
-    words = write_out(review_by(writer), film, seat).lower_ascii()
+  for writer in show.audience {
+    words = letter_from(writer, film).body.lower_ascii()
     if writer.has_left() { expect words.contains(film.scenes[writer.last_scene].name()) }
     for scene in film.scenes[writer.last_scene + 1..] { expect not words.contains(scene.name()) }
   }
@@ -54,9 +54,9 @@ const rosa = 11
 
 // What someone writes about short film No. 1. Its speech is scene 0, its pie fight 1 and its
 // kiss 5.
-fn letter(writer: Spectator, seat: Int) -> (Stars, Text) {
-  review = review_by(writer)
-  (review.stars, write_out(review, compose(1, :short), seat))
+fn stars_and_words(writer: Spectator) -> (Stars, Text) {
+  letter = letter_from(writer, compose(1, :short))
+  (letter.stars, letter.body)
 }
 
 fn is_praising(writer: Spectator) -> Bool {
@@ -66,20 +66,20 @@ fn is_praising(writer: Spectator) -> Bool {
 test "nobody praises a speech that began well, if they walked out of it" {
   audience = ride_in_spells(full_house(1, :short), [2s]).audience
   expect audience.count(is_praising) == 0
-  expect letter(audience[vicar], vicar)
+  expect stars_and_words(audience[vicar])
     == (
       1,
       "I had a lovely dream during the speech at the station. "
         + "We sat in the dark, waiting for the speech at the station to move. I left.",
     )
-  expect letter(audience[gruff], gruff)
+  expect stars_and_words(audience[gruff])
     == (1, "The speech at the station dragged on for a week. I went home.")
 }
 
 test "there's no praise from someone who only enjoyed the scene that they left" {
   audience = ride_in_spells(full_house(1, :short), []).audience
   expect audience.count(is_praising) == 0
-  expect letter(audience[rosa], rosa)
+  expect stars_and_words(audience[rosa])
     == (
       1,
       "The pie fight in the high street was over so fast that we were barely introduced. "
@@ -89,14 +89,14 @@ test "there's no praise from someone who only enjoyed the scene that they left" 
 
 test "praise passes from the scene of a walkout to the next best" {
   audience = ride_in_spells(full_house(1, :short), [2s, 2s]).audience
-  expect letter(audience[rosa], rosa)
+  expect stars_and_words(audience[rosa])
     == (
       1,
       "I wept with laughter as the speech at the station flew past. "
         + "The pie fight in the high street was over so fast that we were barely introduced. "
         + "I walked out during the chase by the windmill.",
     )
-  expect letter(audience[lin], lin)
+  expect stars_and_words(audience[lin])
     == (
       1,
       "I would prescribe the speech at the station to anyone in low spirits. "
@@ -150,17 +150,17 @@ const gruff_on_a_hurried_speech =
 test "a leaver blames the hurried speech that cost most, and not the slow look that came last" {
   writer = ride_in_spells(full_house(1, :short), [4s]).audience[gruff]
   expect cost(writer, 0, :too_fast) == 180 and cost(writer, 1, :too_slow) == 20
-  expect letter(writer, gruff) == (1, gruff_on_a_hurried_speech)
+  expect stars_and_words(writer) == (1, gruff_on_a_hurried_speech)
 }
 
 test "a leaver blames the scene that they left if it cost most, and the earlier one in a tie" {
   audience = ride_in_spells(full_house(1, :short), []).audience
   expect cost(audience[vicar], 0, :too_fast) == 160 and cost(audience[vicar], 1, :too_fast) == 220
-  expect letter(audience[vicar], vicar)
+  expect stars_and_words(audience[vicar])
     == (1, "I blinked, and missed half of the pie fight in the high street. I left.")
 
   expect cost(audience[mimi], 0, :too_fast) == 140 and cost(audience[mimi], 1, :too_fast) == 140
-  expect letter(audience[mimi], mimi)
+  expect stars_and_words(audience[mimi])
     == (
       1,
       "I got dizzy, because the speech at the station was much too fast. "
@@ -171,14 +171,14 @@ test "a leaver blames the scene that they left if it cost most, and the earlier 
 test "a leaver blames the worse of two faults in the scene that they left, and names it once" {
   writer = ride_in_spells(full_house(1, :short), [2s]).audience[lin]
   expect cost(writer, 0, :too_slow) == 260 and cost(writer, 0, :stalled) == 24
-  expect letter(writer, lin)
+  expect stars_and_words(writer)
     == (1, "The speech at the station was so slow that I wanted to take its pulse. I left.")
 }
 
 test "a leaver doesn't praise the speech that cost them most" {
   writer = ride_in_spells(full_house(1, :short), [1s, 1s, 2s]).audience[gruff]
   expect cost(writer, 0, :too_fast) == 150
-  expect letter(writer, gruff) == (1, gruff_on_a_hurried_speech)
+  expect stars_and_words(writer) == (1, gruff_on_a_hurried_speech)
 }
 
 test "a leaver who saw no fault for a whole second blames their last look" {
@@ -188,7 +188,7 @@ test "a leaver who saw no fault for a whole second blames their last look" {
     sit_through(edit writer, action_of(at, scene.kind, 30_000), looks: 4)
   }
 
-  expect letter(writer, gruff)
+  expect stars_and_words(writer)
     == (1, "The chase at the station was so fast that I saw nothing but legs. I went home.")
 }
 
@@ -197,7 +197,7 @@ test "a nap in the scene that someone left is told after their complaint, and be
   sit_through(edit writer, action_of(0, :speech, 25_000), looks: 37)
   sit_through(edit writer, action_of(5, :kiss, 6000), looks: 75)
   sit_through(edit writer, action_of(5, :kiss, 25_000), looks: 1)
-  expect letter(writer, vicar)
+  expect stars_and_words(writer)
     == (
       1,
       "I blinked, and missed half of the speech at the station. "
@@ -214,7 +214,7 @@ fn gruff_after_a_slip(looks: Int) -> Spectator {
 }
 
 test "praise passes from the scene of a complaint to the next best" {
-  expect letter(gruff_after_a_slip(6), gruff)
+  expect stars_and_words(gruff_after_a_slip(6))
     == (
       4,
       "The speech at the station was so fast that it might have been an auction. "
@@ -223,7 +223,7 @@ test "praise passes from the scene of a complaint to the next best" {
 }
 
 test "a slip that's too brief to mention doesn't cost a scene its praise" {
-  expect letter(gruff_after_a_slip(4), gruff)
+  expect stars_and_words(gruff_after_a_slip(4))
     == (4, "The speech at the station made me want to vote for someone.")
 }
 
@@ -231,7 +231,7 @@ test "nobody praises the scene that they say they slept in" {
   var writer = Spectator(villagers[vicar].tastes, vicar)
   sit_through(edit writer, action_of(5, :kiss, 10_000), looks: 5)
   sit_through(edit writer, action_of(5, :kiss, 6000), looks: 45)
-  expect letter(writer, vicar) == (5, "I had a lovely dream during the kiss on the pier.")
+  expect stars_and_words(writer) == (5, "I had a lovely dream during the kiss on the pier.")
 }
 
 test "every sentence names its own scene once, and can't be read as naming another" {
@@ -299,7 +299,7 @@ test "ten letters call a hurried speech too fast in ten ways, and each says wher
   show = ride_in_spells(full_house(1, :short), [4s])
   var complaints = List<Text>()
   for seat, writer in show.audience {
-    (stars, words) = letter(writer, seat)
+    (stars, words) = stars_and_words(writer)
     expect stars == 1
     if review_by(writer).remarks.has(Remark { scene: 0, point: :complaint(:too_fast) }) {
       left = " {exit(seat)} during {show.reel.film.scenes[writer.last_scene].name()}."
@@ -311,12 +311,8 @@ test "ten letters call a hurried speech too fast in ten ways, and each says wher
   expect complaints.size == 10 and Set.of(complaints).size == 10
 }
 
-fn postscript_from(writer: Spectator, film: Film) -> Text? {
-  write_postscript(try postscript_by(writer, film), film)
-}
-
 fn postscript_at(show: Show, seat: Int) -> Text? {
-  postscript_from(show.spectator_at(seat) else panic("they're away"), show.reel.film)
+  letter_from(show.spectator_at(seat) else panic("they're away"), show.reel.film).postscript
 }
 
 test "each P.S. has its own writer's scene, at the speed that they saw" {
@@ -374,7 +370,7 @@ test "a P.S. leaves out the title card, counts a stall, and always has one decim
   sit_through(edit writer, action_of(3, :sunset, second), looks: second_looks)
   sit_through(edit writer, action_of(5, :kiss, 12_000), looks: 10)
   expect not writer.has_left()
-  expect postscript_from(writer, film)
+  expect letter_from(writer, film).postscript
     == "P.S. I came for the sunset by the windmill, and clocked it at {speed} frames a second."
 }
 
@@ -396,7 +392,7 @@ test "someone who dozed right through their scene only names it" {
   sit_through(edit writer, action_of(4, :chase, 25_000), looks: 40)
   sit_through(edit writer, action_of(5, :kiss, 10_000), looks: 40)
   expect writer.is_watching()
-  expect postscript_from(writer, film) == "P.S. I came for the sunset by the windmill."
+  expect letter_from(writer, film).postscript == "P.S. I came for the sunset by the windmill."
 }
 
 test "when the benches empty in the speech, only those who came for it have a P.S." {
@@ -428,7 +424,7 @@ fn expect_paper(show: Show, printed: [u8]) {
   lines = printed.utf8_lossy().lines().map(line => "{line}")
   expect lines.size == 12
   for seat, writer in show.audience {
-    (stars, words) = letter(writer, seat)
+    (stars, words) = stars_and_words(writer)
     expect "{villagers[seat].name} ({stars}): {words} {postscript_at(show, seat) else ""}".trim()
       == lines[seat]
   }
