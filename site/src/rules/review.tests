@@ -1,7 +1,8 @@
+// Whole reviews, and their stars. praise.tests and blame.tests have more on which scenes they name.
 import ./looks { action_of, card_of, sit_through }
+import ./riders { full_house, ride_in_spells }
 import ./tastes { Tastes }
-
-const critic = Tastes { favorite: :kiss, bugbear: :sunset, pace: :exacting, temper: :prickly }
+import ./writers { critic, rosa }
 
 pub fn review_of(stars: Stars, take remarks: List<Remark>) -> Review { Review { stars, remarks } }
 
@@ -44,80 +45,40 @@ test "a nap is mentioned, and costs no stars" {
   expect review_by(writer) == Review { stars: 5, remarks: [Remark { scene: 0, point: :nap }] }
 }
 
-test "praise passes over both a nap and a complaint, and a tie goes to the earlier scene" {
-  var writer = Spectator(Tastes { ..critic, is_sleepy: true }, seat: 0)
-  sit_through(edit writer, action_of(0, :kiss, 10_000), looks: 20)
-  sit_through(edit writer, action_of(0, :kiss, 5000), looks: 15)
-  sit_through(edit writer, action_of(1, :kiss, 10_000), looks: 60)
-  sit_through(edit writer, action_of(1, :kiss, 25_000), looks: 16)
-  sit_through(edit writer, action_of(2, :speech, 15_000), looks: 5)
-  sit_through(edit writer, action_of(3, :chase, 25_000), looks: 5)
-  expect review_by(writer).remarks == [
-    Remark { scene: 2, point: :praise(:pleased) },
-    Remark { scene: 0, point: :nap },
-    Remark { scene: 1, point: :complaint(:too_fast) },
+test "everyone but Rosa finds a sprint too fast, and a few praise a speech that was spared it" {
+  left_pie_fight = Remark { scene: 1, point: :walkout(:too_fast) }
+  blames_speech = review_of(1, [
+    Remark { scene: 0, point: :complaint(:too_fast) },
+    Remark { scene: 1, point: :departure },
+  ])
+  for writer in ride_in_spells(full_house(1, :short), []).audience[..rosa] {
+    // Only the saintly sit through enough of the pie fight for it to cost more than the speech.
+    is_saintly = writer.tastes.temper == :saintly
+    expect review_by(writer)
+      == if is_saintly { review_of(1, [left_pie_fight]) } else { blames_speech }
+  }
+
+  fast_pie_fight = Remark { scene: 1, point: :complaint(:too_fast) }
+  left_chase = Remark { scene: 2, point: :departure }
+  delighted = Remark { scene: 0, point: :praise(:delighted) }
+  pleased = Remark { scene: 0, point: :praise(:pleased) }
+  tickled = Remark { scene: 0, point: :praise(:tickled) }
+  expect ride_in_spells(full_house(1, :short), [2s, 2s]).audience[..rosa].map(review_by) == [
+    blames_speech,
+    review_of(1, [left_pie_fight]),
+    review_of(1, [fast_pie_fight, left_chase]),
+    review_of(1, [left_pie_fight]),
+    blames_speech,
+    review_of(1, [left_pie_fight]),
+    review_of(1, [pleased, left_pie_fight]),
+    review_of(1, [fast_pie_fight, left_chase]),
+    review_of(1, [left_pie_fight]),
+    review_of(1, [tickled, left_pie_fight]),
+    review_of(1, [delighted, left_pie_fight]),
   ]
-}
-
-test "there's no praise if the only other scene was enjoyed for less than a second" {
-  var writer = Spectator(critic, seat: 0)
-  sit_through(edit writer, action_of(0, :kiss, 10_000), looks: 20)
-  sit_through(edit writer, action_of(0, :kiss, 25_000), looks: 5)
-  sit_through(edit writer, action_of(1, :speech, 15_000), looks: 4)
-  expect review_by(writer).remarks == [Remark { scene: 0, point: :complaint(:too_fast) }]
-}
-
-test "a second nap isn't mentioned, so it doesn't cost a scene its praise" {
-  var writer = Spectator(Tastes { ..critic, is_sleepy: true }, seat: 0)
-  sit_through(edit writer, action_of(0, :sunset, 7000), looks: 45)
-  sit_through(edit writer, action_of(1, :kiss, 10_000), looks: 15)
-  sit_through(edit writer, action_of(1, :kiss, 5000), looks: 15)
-  sit_through(edit writer, action_of(2, :speech, 15_000), looks: 70)
-  sit_through(edit writer, action_of(2, :speech, 25_000), looks: 16)
-  expect writer.naps == [0, 1]
-  expect review_by(writer).remarks == [
-    Remark { scene: 1, point: :praise(:delighted) },
-    Remark { scene: 0, point: :nap },
-    Remark { scene: 2, point: :complaint(:too_fast) },
-  ]
-}
-
-test "a leaver praises neither the scene that they blame nor the one that they left" {
-  var writer = Spectator(critic, seat: 0)
-  sit_through(edit writer, action_of(0, :chase, 25_000), looks: 5)
-  sit_through(edit writer, action_of(1, :kiss, 10_000), looks: 5)
-  sit_through(edit writer, action_of(1, :kiss, 25_000), looks: 19)
-  sit_through(edit writer, action_of(2, :kiss, 10_000), looks: 5)
-  sit_through(edit writer, action_of(2, :kiss, 25_000), looks: 4)
-  expect review_by(writer).remarks == [
-    Remark { scene: 0, point: :praise(:pleased) },
-    Remark { scene: 1, point: :complaint(:too_fast) },
-    Remark { scene: 2, point: :departure },
-  ]
-}
-
-test "a tie between two faults in one scene goes to the one seen first, though it ended last" {
-  (first, second, blamed) =
-    each((25_000, 10_000, Impression.too_fast), (10_000, 25_000, Impression.too_slow))
-
-  var writer = Spectator(critic, seat: 0)
-  sit_through(edit writer, action_of(0, :speech, first), looks: 1)
-  sit_through(edit writer, action_of(0, :speech, second), looks: 10)
-  sit_through(edit writer, action_of(0, :speech, first), looks: 9)
-  expect review_by(writer).remarks == [Remark { scene: 0, point: :walkout(blamed) }]
 }
 
 expect [5, 6, 12, 13, 22, 23].map(stars_for) == [5, 4, 4, 3, 3, 2]
-
-test "the worst fault is the one that cost most, and a tie goes to the earlier scene" {
-  var writer = Spectator(Tastes { ..critic, temper: :saintly }, seat: 0)
-  sit_through(edit writer, action_of(0, :speech, 15_000, brightness: 10), looks: 7)
-  sit_through(edit writer, action_of(1, :speech, 0), looks: 5)
-  sit_through(edit writer, action_of(2, :speech, 25_000), looks: 6)
-
-  // They cost 56, 60 and 60.
-  expect review_by(writer).remarks == [Remark { scene: 1, point: :complaint(:stalled) }]
-}
 
 test "title cards don't water down the faults that cost stars" {
   var writer = Spectator(critic, seat: 0)
@@ -126,18 +87,4 @@ test "title cards don't water down the faults that cost stars" {
   sit_through(edit writer, action_of(0, :speech, 15_000), looks: 7)
   sit_through(edit writer, action_of(0, :speech, 25_000), looks: 3)
   expect review_by(writer).stars == 2
-}
-
-test "praise passes over a scene whose action was mostly faulted, whatever its title card was like" {
-  (card_speed, stalls, praised) = each((0, 2, 0), (10_000, 2, 0), (0, 3, 1), (10_000, 3, 1))
-  var writer = Spectator(Tastes { ..critic, temper: :saintly }, seat: 0)
-  sit_through(edit writer, card_of(0, :kiss, card_speed), looks: 2)
-
-  // The two faults together take six looks of twelve, or seven of thirteen.
-  sit_through(edit writer, action_of(0, :kiss, 10_000), looks: 6)
-  sit_through(edit writer, action_of(0, :kiss, 25_000), looks: 4)
-  sit_through(edit writer, action_of(0, :kiss, 0), looks: stalls)
-  sit_through(edit writer, action_of(1, :speech, 15_000), looks: 5)
-  sit_through(edit writer, action_of(2, :speech, 25_000), looks: 8)
-  expect review_by(writer).remarks.map(remark => remark.scene) == [praised, 2]
 }
