@@ -1,5 +1,6 @@
 import json
 import test_tabs { BrowserTab, css, open_blank_tab, wait }
+import ./cinema { Phase }
 import ./rules/ledger { Ledger }
 
 // A small window and 30 pictures a second keep the tests quick, and are enough for the top speed.
@@ -59,4 +60,31 @@ pub fn ride_until(tab: BrowserTab, is_done: fn() -> Bool) {
   }
 
   if is_down { tab.key_up("space") }
+}
+
+pub fn is_pedal_down(tab: BrowserTab) -> Bool { tab.count(css("#pedal.down")) == 1 }
+
+pub fn reach(tab: BrowserTab, phase: Phase) {
+  match phase {
+    :waiting => {}
+    :running => tab.press("space")
+    :paused => {
+      tab.press("space")
+      tab.press("escape")
+    }
+    :over => let_it_stall(tab)
+  }
+}
+
+// With the page at its top, all that it takes to ride a show is wholly in the window.
+pub fn expect_all_in_sight(tab: BrowserTab, width: Int, height: Int) {
+  expect tab.bounding_box(css("html")).y == 0 and not tab.overflows_horizontally(css("html"))
+  for box in tab.bounding_boxes(css("#stage, .poster, #strip, .big, [aria-label=Pause]")) {
+    expect box.x >= 0 and box.x + box.width <= F64(width)
+    expect box.y >= 0 and box.y + box.height <= F64(height)
+  }
+
+  // The big button stands on a shadow, and sinks that far while it's held.
+  big = tab.bounding_box(css(".big"))
+  expect is_pedal_down(tab) or big.y + big.height + 4 <= F64(height)
 }
