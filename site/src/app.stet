@@ -3,6 +3,7 @@ import ./cinema
 import ./dashboard { Dashboard }
 import ./gazette { Gazette }
 import ./guests { Guests }
+import ./pedal
 import ./program { Program }
 import ./rules/festival { Festival, night_count }
 import ./rules/reel { Reel }
@@ -26,7 +27,7 @@ claim never uses Festival.add except [cinema.advance]
 view Page() {
   <main
     on.keydown={key_down(event)}
-    on.keyup={cinema.release(:key(event.key))}
+    on.keyup={pedal.release(:key(event.key))}
     on.pointerup={sound.resume()}
   >
     <hgroup>
@@ -74,7 +75,7 @@ fn key_down(event: KeyEvent) {
   match event.key {
     " " if not is_space_taken() => {
       event.prevent_default()
-      if not event.repeat { cinema.press(:key(event.key)) }
+      if not event.repeat { pedal.press(:key(event.key)) }
     }
     "Escape" => cinema.pause()
     else => return

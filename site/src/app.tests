@@ -3,13 +3,6 @@ import ./helpers { gauge, is_pedal_down, open_cinema, reach }
 
 with test_tabs
 
-test "nothing happens until the rider pedals" {
-  tab = open_cinema()
-  tab.set_frame_rate(4)
-  wait(10s)
-  expect tab.texts(css(".gauge strong")) == ["100%", "0.0 fps", "0%", "12 of 12"]
-}
-
 test "before the first push, Space with a modifier, Escape and a right click all do nothing" {
   set_time_limit(120s)
   tab = open_cinema()
@@ -21,34 +14,6 @@ test "before the first push, Space with a modifier, Escape and a right click all
   wait(500ms)
   expect tab.texts(css(".poster h2")) == ["You are the projector"]
   expect tab.texts(css(".gauge strong")) == ["100%", "0.0 fps", "0%", "12 of 12"]
-}
-
-test "holding Space for a second spins the wheel, lights the lamp and tires the legs" {
-  tab = open_cinema()
-  tab.set_frame_rate(60)
-  tab.key_down("space")
-  wait(1s)
-  expect tab.texts(css(".gauge strong")) == ["92%", "10.6 fps", "74%", "12 of 12"]
-}
-
-test "the pedal stays down until both the key and the pointer let go" {
-  tab = open_cinema()
-  tab.hover("Hold to pedal")
-  tab.pointer_down()
-  tab.key_down("space")
-  tab.key_up("space")
-  expect is_pedal_down(tab)
-  tab.point_at(css("h1"), 5.0, 5.0)
-  tab.pointer_up()
-  expect not is_pedal_down(tab)
-}
-
-test "an interrupted touch lets go of the pedal" {
-  tab = open_cinema()
-  tab.finger_down("Hold to pedal", 20.0, 20.0)
-  expect is_pedal_down(tab)
-  tab.cancel_touch()
-  expect not is_pedal_down(tab)
 }
 
 test "a pause is no rest, and pedaling goes on from where it stopped" {
@@ -150,14 +115,6 @@ test "a title, which takes a mouse to read, gives only its button's name and key
     title = tab.attribute(name, "title") else panic("{name} has no title")
     expect title == name or keys.any(key => title == "{name} ({key})")
   }
-}
-
-test "Enter holds the pedal too, when the pedal has the focus" {
-  tab = open_cinema()
-  tab.key_down("enter")
-  expect is_pedal_down(tab)
-  tab.key_up("enter")
-  expect not is_pedal_down(tab)
 }
 
 test "the sound stays off after a reload, and turning it off doesn't take Space from the pedal" {

@@ -1,23 +1,18 @@
-// The page's state: which film is on, how the show is going, and who's holding the pedal down.
+// The page's state: which film is on, and how the show is going.
 import json { Json }
-import router
 import storage
+import ./address
+import ./paper
+import ./pedal
+import ./rules/bill { Bill }
 import ./rules/festival { Festival, Night }
-import ./rules/front_page
 import ./rules/ledger { Ledger }
-import ./rules/letter { Letter, letter_from }
 import ./rules/show { Show }
-import ./rules/studio { FilmNumber, Length, another_number, compose, last_number }
-import ./rules/villagers { every_seat, village_tastes }
+import ./rules/studio { FilmNumber, Length, another_number, last_number }
+import ./scrolling
 import ./sound
 
 pub type Phase = waiting | running | paused | over
-
-// A festival has tonight among its finished nights from the moment that the show is over.
-pub type Bill = single(Length) | festival(Festival)
-
-// Several things can hold the pedal at once, and it's down until they've all let go.
-pub type Holder = key(Text) | pointer(Int)
 
 // The most stars that a show of each length has earned, by the length's name.
 data Bests { stars: Map<Text, Int> = Map() }
@@ -25,27 +20,13 @@ Bests is Json
 
 live ledger = storage.slot("pedal-cinema-festivals", Ledger(), on.outside_change: catch_up())
 
-// The address names the film or the festival, so that a friend can ride the same one.
-pub var number: FilmNumber = number_in_address() else 1
-pub var bill = bill_in_address(@number)
-pub var show = open_doors(@number, @bill)
+pub var number: FilmNumber = address.read_number()
+pub var bill = address.read_bill(@ledger.value)
+pub var show = @bill.open_doors(@number)
 pub var phase = Phase.waiting
-var holders = Set<Holder>()
-
-pub live is_pedaling = not @holders.is_empty()
 
 pub live festival: Festival? = if @bill is :festival(it) { it } else { none }
 pub live night = (@festival?.nights.size else 0) + if @phase == :over { 0 } else { 1 }
-
-pub live letters: List<Letter> = if @phase == :over {
-  @show.audience.map(it => letter_from(it, @show.reel.film))
-} else {
-  []
-}
-
-live stars = @letters.sum(letter => Int(letter.stars))
-pub live headline: Text = front_page.headline(@stars, @show.seated_count(), @show.audience.size)
-pub live summary = front_page.summary(@stars, @show.seated_count(), @show.audience.size)
 
 live bests = storage.slot("pedal-cinema-bests", Bests {})
 
@@ -54,70 +35,25 @@ pub live best_stars: Int? = match @bill {
   :festival(_) => @ledger.value.best_total
 }
 
-pub fn Bill.name(self) -> Text {
-  match self {
-    :single(length) => length.name
-    :festival(_) => "festival"
-  }
-}
-
-fn number_in_address() -> FilmNumber? { FilmNumber.of(try (try router.query("film")).to_int()) }
-
-fn bill_in_address(film_number: FilmNumber) -> Bill {
-  name = router.query("length") else ""
-  if name == "festival" { return :festival(@ledger.value.open(film_number)) }
-  :single(Length.from_name(name) else Length.short)
-}
-
-fn open_doors(film_number: FilmNumber, tonight: Bill) -> Show {
-  match tonight {
-    :single(length) => Show(compose(film_number, length), village_tastes, every_seat)
-    :festival(it) => it.open_doors()
-  }
-}
-
-// Pedaling also starts the show, or goes on with it after a pause.
-pub fn press(holder: Holder) {
-  // Waking the sound may run other handlers, so the proof goes only as far as that.
-  claim before sound.wake() { identical(@show, old @show) }
-
-  if @phase == :over { return }
-  @holders.add(holder)
-  @phase = :running
-  sound.wake()
-}
-
-pub fn release(holder: Holder) {
-  claim identical(@show, old @show)
-
-  @holders.swap_remove(holder)
+pub fn start_or_resume() {
+  if @phase is :waiting | :paused { @phase = :running }
 }
 
 pub fn pause() {
   // A pause changes nothing about the film or the audience, as it begins, lasts or ends.
   claim identical(@show, old @show)
 
-  @holders = Set<Holder>()
+  pedal.release_all()
   if @phase == :running { @phase = :paused }
 }
 
 // In a festival, this opens the first night that hasn't been finished, or else begins it afresh.
 pub fn rewind() {
   if @bill is :festival(it) and (it.has_ended() or @ledger.value.is_ahead_of(it)) { reopen() }
-  @show = open_doors(@number, @bill)
-  @holders = Set<Holder>()
+  @show = @bill.open_doors(@number)
+  pedal.release_all()
   @phase = :waiting
-  get_ready_to_ride()
-}
-
-// All that it takes to ride is at the top of the page.
-fn get_ready_to_ride() {
-  Window.scroll("html", 0, 0)
-
-  // A large font can push the pedal out of the window. The focus alone would then bring it to the
-  // middle, and hide the stage.
-  Window.scroll_into_view("pedal")
-  Window.focus("pedal")
+  scrolling.go_to_ride()
 }
 
 fn reopen() { @bill = :festival(@ledger.value.open(@number)) }
@@ -129,7 +65,7 @@ fn catch_up() {
 
 pub fn choose_length(choice: Length) {
   if @bill == :single(choice) {
-    get_ready_to_ride()
+    scrolling.go_to_ride()
   } else {
     @bill = :single(choice)
     change_reels()
@@ -139,7 +75,7 @@ pub fn choose_length(choice: Length) {
 pub fn choose_festival() {
   choice = @ledger.value.unfinished() else @ledger.value.open(@number)
   if @bill == :festival(choice) and @phase != :over {
-    get_ready_to_ride()
+    scrolling.go_to_ride()
   } else {
     @number = choice.number
     @bill = :festival(choice)
@@ -154,7 +90,7 @@ pub fn choose_new_film() {
 }
 
 fn change_reels() {
-  router.replace("?film={@number}&length={@bill.name()}")
+  address.write(@number, @bill)
   rewind()
 }
 
@@ -172,13 +108,13 @@ pub fn advance(elapsed_ms: Int) {
 
   if @phase != :running { return }
   frame = @show.reel.frame
-  @show.run(elapsed_ms, @is_pedaling)
+  @show.run(elapsed_ms, pedal.is_down)
   if @show.reel.frame != frame { sound.accompany(@show) }
   if @show.is_over() { bring_up_the_lights() }
 }
 
 fn bring_up_the_lights() {
-  @holders = Set<Holder>()
+  pedal.release_all()
   @phase = :over
   if edit @bill is :festival(it) { it.add(Night.of(@show)) }
 }
@@ -189,7 +125,7 @@ task keep_the_score {
 
   match copy @bill {
     :single(length) => {
-      (name, earned) = (length.name, @stars)
+      (name, earned) = (length.name, paper.stars)
       @bests.change(it => it.stars[name] = max(earned, it.stars.get(name) else 0))
     }
     :festival(finished) => {

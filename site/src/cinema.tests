@@ -2,6 +2,7 @@
 import test_tabs { BrowserTab, becomes_true, css, wait }
 import ./helpers { billing, gauge, let_it_stall, open_cinema, open_festival, progress }
 import ./rules/ratings { before_bos_night, before_pips_night, finish_night }
+import ./rules/studio { compose }
 
 with test_tabs
 

@@ -1,7 +1,9 @@
 // The rider's gauges, and the pedal.
 import ./cinema
+import ./pedal
 import ./rules/bicycle { fps, top_speed }
 import ./rules/signal { signal_of }
+import ./scrolling
 
 live speed = cinema.show.bicycle.speed
 live lamp = cinema.show.bicycle.brightness
@@ -29,7 +31,7 @@ pub view Dashboard() {
       class="speed"
     />
     if cinema.phase == :over {
-      <button class="big" on.click={read_reviews()}>"Read the reviews"</button>
+      <button class="big" on.click={scrolling.go_to_reviews()}>"Read the reviews"</button>
     } else {
       <Pedal/>
     }
@@ -48,11 +50,6 @@ pub view Dashboard() {
   </section>
 }
 
-fn read_reviews() {
-  Window.focus("gazette")
-  Window.scroll_to("gazette")
-}
-
 view Gauge(label: Str, reading: Str, percent: Int, limit: Int? = none, ...div) {
   <div class="gauge" ...>
     <span>{label}</span>
@@ -69,15 +66,15 @@ view Gauge(label: Str, reading: Str, percent: Int, limit: Int? = none, ...div) {
 view Pedal() {
   <button
     id="pedal"
-    class.down={cinema.is_pedaling}
+    class.down={pedal.is_down}
     class="big"
     autofocus
-    on.pointerdown={if event.button == 0 { cinema.press(:pointer(event.id)) }}
+    on.pointerdown={if event.button == 0 { pedal.press(:pointer(event.id)) }}
     // With this handler, the button hears the pointer lift even if it has slid off.
     on.pointermove={}
-    on.pointerup={cinema.release(:pointer(event.id))}
-    on.pointercancel={cinema.release(:pointer(event.id))}
-    on.keydown.enter={if not event.repeat { cinema.press(:key(event.key)) }}
+    on.pointerup={pedal.release(:pointer(event.id))}
+    on.pointercancel={pedal.release(:pointer(event.id))}
+    on.keydown.enter={if not event.repeat { pedal.press(:key(event.key)) }}
     on.contextmenu.prevent={}
   >
     "Hold to pedal"

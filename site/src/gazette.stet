@@ -1,6 +1,7 @@
 // The next morning's paper, with everyone's review.
 import ./cinema
 import ./festival_news { FestivalNews }
+import ./paper
 import ./portrait { Portrait }
 import ./rules/letter { Letter }
 import ./rules/reaction { face_for }
@@ -10,12 +11,12 @@ pub view Gazette() {
   <section id="gazette" class="light" tabindex="-1" aria-label="The reviews">
     <header>
       <p class="masthead">"The Little Wobbling Gazette"</p>
-      <h2>{cinema.headline}</h2>
-      <p class="summary">"“{cinema.show.reel.film.title}”: {cinema.summary}"</p>
+      <h2>{paper.headline}</h2>
+      <p class="summary">"“{cinema.show.reel.film.title}”: {paper.summary}"</p>
     </header>
     if cinema.festival is some(festival) { <FestivalNews festival={festival}/> }
     <div class="letters">
-      for letter in cinema.letters { <PrintedLetter letter={letter}/> }
+      for letter in paper.letters { <PrintedLetter letter={letter}/> }
     </div>
   </section>
 }

@@ -1,5 +1,5 @@
 import test_tabs { BrowserTab, becomes_true, css, wait }
-import ./helpers { let_it_stall, open_cinema, ride_until }
+import ./helpers { let_it_stall, open_cinema, ride_until, running_order }
 import ./rules/riders { uneven_ride }
 import ./rules/villagers { villagers }
 
@@ -89,8 +89,7 @@ test "a good ride keeps everyone, and the total is the sum of the stars that are
 test "each letter is beside its writer, and names no scene after the one in which they left" {
   set_time_limit(10m)
   tab = open_cinema()
-  scenes = tab.name_of(css("#strip")).strip_prefix("The film strip: ") else panic("no film")
-  running_order = scenes.split_text(", ").list()
+  scenes = running_order(tab)
   tab.key_down("space")
   wait(2s)
   tab.key_up("space")
@@ -101,7 +100,7 @@ test "each letter is beside its writer, and names no scene after the one in whic
   var last_seen = List.filled(12, 0)
   while tab.count(css("#gazette")) == 0 {
     stage = tab.name_of(css("#stage"))
-    playing = running_order.find_where(name => stage.ends_with(name)) else panic("no scene")
+    playing = scenes.find_where(name => stage.ends_with(name)) else panic("no scene")
     for seat, status in tab.texts(css("li small")) {
       if status != "Went home" { last_seen[seat] = playing }
     }
@@ -118,8 +117,7 @@ test "each letter is beside its writer, and names no scene after the one in whic
     expect writers[seat].starts_with(villagers[seat].name)
     expect letter.ends_with(villagers[seat].sign_off)
     for words in [letter, with_postscripts[seat]] {
-      expect running_order.find_last_where(name => words.lower_ascii().contains(name))
-        == last_seen[seat]
+      expect scenes.find_last_where(name => words.lower_ascii().contains(name)) == last_seen[seat]
     }
   }
 }

@@ -88,3 +88,8 @@ pub fn expect_all_in_sight(tab: BrowserTab, width: Int, height: Int) {
   big = tab.bounding_box(css(".big"))
   expect is_pedal_down(tab) or big.y + big.height + 4 <= F64(height)
 }
+
+pub fn running_order(tab: BrowserTab) -> List<Text> {
+  scenes = tab.name_of(css("#strip")).strip_prefix("The film strip: ") else panic("no film")
+  scenes.split_text(", ").list().map(name => "{name}")
+}

@@ -1,5 +1,6 @@
 // The notice over the stage, which says what to do whenever the film isn't running.
 import ./cinema
+import ./paper
 import ./rules/festival { night_count }
 import ./rules/festival_report
 
@@ -30,8 +31,8 @@ pub view Poster() {
         <Encore/>
       }
       :over => {
-        <h2>{cinema.headline}</h2>
-        <p>{cinema.summary}</p>
+        <h2>{paper.headline}</h2>
+        <p>{paper.summary}</p>
         if cinema.festival is some(it) and festival_report.ending(it) is some(words) {
           <p>{words}</p>
         }

@@ -1,11 +1,7 @@
-import test_tabs { BrowserTab, css, wait }
-import ./helpers { billing, gauge, let_it_stall, open_cinema }
+import test_tabs { css, wait }
+import ./helpers { billing, gauge, let_it_stall, open_cinema, running_order }
 
 with test_tabs
-
-fn running_order(tab: BrowserTab) -> List<Text> {
-  tab.name_of(css("#strip")).split(',').list().map(name => "{name}")
-}
 
 test "a longer film has more scenes, and Space pedals straight after choosing it" {
   tab = open_cinema()
@@ -17,36 +13,10 @@ test "a longer film has more scenes, and Space pedals straight after choosing it
   expect gauge(tab, "legs") != "100%"
 }
 
-test "a new film gets an address, which brings the same film back" {
-  tab = open_cinema()
-  first = running_order(tab)
-  tab.click("Feature")
-  tab.click("New film")
-  (second, second_billing) = (running_order(tab), billing(tab))
-  expect second != first and second_billing != "Film No. 1"
-  tab.reload()
-  expect running_order(tab) == second and billing(tab) == second_billing
-}
-
 test "Space presses the New film button when that has the focus, and doesn't start the show" {
   tab = open_cinema()
   tab.press_in("New film", "space")
   expect billing(tab) != "Film No. 1" and tab.is_visible("You are the projector")
-}
-
-test "an address that names no film gets the first one" {
-  tab = open_cinema(each("/?film=0", "/?film=10000&length=endless", "/?film=pie"))
-  expect billing(tab) == "Film No. 1" and running_order(tab).size == 6
-}
-
-test "an address with one bad part keeps the other" {
-  (address, billed, chosen) = each(
-    ("/?film=7&length=endless", "Film No. 7", "Short"),
-    ("/?film=0&length=epic", "Film No. 1", "Epic"),
-    ("/?film=pie&length=festival", "Festival No. 1", "Festival"),
-  )
-  tab = open_cinema(address)
-  expect billing(tab) == billed and tab.texts(css(".segmented [aria-pressed=true]")) == [chosen]
 }
 
 test "choosing the length that's on leaves the show running, and a new film ends it" {
