@@ -1,39 +1,23 @@
-// The page's state: which film is on, and how the show is going.
-import json { Json }
-import storage
+// The page's state: what's on tonight, and how its show is going. Only this file can change that.
 import ./address
-import ./paper
 import ./pedal
 import ./rules/bill { Bill }
 import ./rules/festival { Festival, Night }
-import ./rules/ledger { Ledger }
 import ./rules/show { Show }
 import ./rules/studio { FilmNumber, Length, another_number, last_number }
+import ./saved_festivals
 import ./scrolling
 import ./sound
 
 pub type Phase = waiting | running | paused | over
 
-// The most stars that a show of each length has earned, by the length's name.
-data Bests { stars: Map<Text, Int> = Map() }
-Bests is Json
-
-live ledger = storage.slot("pedal-cinema-festivals", Ledger(), on.outside_change: catch_up())
-
 pub var number: FilmNumber = address.read_number()
-pub var bill = address.read_bill(@ledger.value)
+pub var bill = address.read_bill(saved_festivals.ledger)
 pub var show = @bill.open_doors(@number)
 pub var phase = Phase.waiting
 
 pub live festival: Festival? = if @bill is :festival(it) { it } else { none }
 pub live night = (@festival?.nights.size else 0) + if @phase == :over { 0 } else { 1 }
-
-live bests = storage.slot("pedal-cinema-bests", Bests {})
-
-pub live best_stars: Int? = match @bill {
-  :single(length) => @bests.value.stars.get(length.name)
-  :festival(_) => @ledger.value.best_total
-}
 
 pub fn start_or_resume() {
   if @phase is :waiting | :paused { @phase = :running }
@@ -47,51 +31,12 @@ pub fn pause() {
   if @phase == :running { @phase = :paused }
 }
 
-// In a festival, this opens the first night that hasn't been finished, or else begins it afresh.
-pub fn rewind() {
-  if @bill is :festival(it) and (it.has_ended() or @ledger.value.is_ahead_of(it)) { reopen() }
-  @show = @bill.open_doors(@number)
-  pedal.release_all()
-  @phase = :waiting
-  scrolling.go_to_ride()
-}
-
-fn reopen() { @bill = :festival(@ledger.value.open(@number)) }
-
-// A night that another tab has finished can't be ridden again here.
-fn catch_up() {
-  if @phase != :over and @bill is :festival(it) and @ledger.value.is_ahead_of(it) { rewind() }
-}
-
-pub fn choose_length(choice: Length) {
-  if @bill == :single(choice) {
-    scrolling.go_to_ride()
-  } else {
-    @bill = :single(choice)
-    change_reels()
+// A key that's let go in another window is never reported, so leaving the window pauses the show.
+task pause_when_away {
+  loop {
+    await Window.wait_for(["blur", "visibilitychange"])
+    pause()
   }
-}
-
-pub fn choose_festival() {
-  choice = @ledger.value.unfinished() else @ledger.value.open(@number)
-  if @bill == :festival(choice) and @phase != :over {
-    scrolling.go_to_ride()
-  } else {
-    @number = choice.number
-    @bill = :festival(choice)
-    change_reels()
-  }
-}
-
-pub fn choose_new_film() {
-  @number = another_number(@number, Random.below(last_number - 1))
-  if @bill is :festival(_) { reopen() }
-  change_reels()
-}
-
-fn change_reels() {
-  address.write(@number, @bill)
-  rewind()
 }
 
 // The stage calls this before each picture that it paints, so it paints every frame of the film.
@@ -119,29 +64,63 @@ fn bring_up_the_lights() {
   if edit @bill is :festival(it) { it.add(Night.of(@show)) }
 }
 
-// Saving may run other handlers, so it's kept out of `advance`, whose calls a proof has to count.
-task keep_the_score {
-  run while @phase == :over
+// The notice's button calls one of the next three. This one is for a pause, and for the end of a
+// single show.
+pub fn restart_show() { open_doors() }
 
-  match copy @bill {
-    :single(length) => {
-      (name, earned) = (length.name, paper.stars)
-      @bests.change(it => it.stars[name] = max(earned, it.stars.get(name) else 0))
-    }
-    :festival(finished) => {
-      // It's refused if another tab finished this night first, and this one hadn't heard yet.
-      if not @ledger.change(it => it.count(finished)) {
-        reopen()
-        rewind()
-      }
-    }
+pub fn open_next_night() {
+  if is_behind_another_tab() { give_way_to_another_tab() } else { open_doors() }
+}
+
+// If another tab has begun it afresh already, this joins that run.
+pub fn begin_festival_afresh() { open_festival_as_saved() }
+
+// Whether another tab has finished the night that this one would ride next.
+pub fn is_behind_another_tab() -> Bool {
+  @bill is :festival(it) and saved_festivals.ledger.is_ahead_of(it)
+}
+
+// A night that another tab has finished can't be ridden again here, so any attempt is dropped.
+pub fn give_way_to_another_tab() { open_festival_as_saved() }
+
+// This opens what the festival's address now would.
+fn open_festival_as_saved() {
+  @bill = :festival(saved_festivals.ledger.open(@number))
+  open_doors()
+}
+
+pub fn choose_length(choice: Length) {
+  if @bill == :single(choice) { scrolling.go_to_ride() } else { put_on(@number, :single(choice)) }
+}
+
+pub fn choose_festival() {
+  choice = saved_festivals.ledger.unfinished() else saved_festivals.ledger.open(@number)
+  if @bill == :festival(choice) and @phase != :over {
+    scrolling.go_to_ride()
+  } else {
+    put_on(choice.number, :festival(choice))
   }
 }
 
-// A key that's let go in another window is never reported, so leaving the window pauses the show.
-task pause_when_away {
-  loop {
-    await Window.wait_for(["blur", "visibilitychange"])
-    pause()
+pub fn choose_new_film() {
+  choice = another_number(@number, Random.below(last_number - 1))
+  match @bill {
+    :single(length) => put_on(choice, :single(length))
+    :festival(_) => put_on(choice, :festival(saved_festivals.ledger.open(choice)))
   }
+}
+
+fn put_on(new_number: FilmNumber, take new_bill: Bill) {
+  @number = new_number
+  @bill = new_bill
+  address.write(@number, @bill)
+  open_doors()
+}
+
+// Seats a new audience for what's on the bill, and waits for the first push.
+fn open_doors() {
+  @show = @bill.open_doors(@number)
+  pedal.release_all()
+  @phase = :waiting
+  scrolling.go_to_ride()
 }

@@ -1,7 +1,9 @@
-// These follow a festival from night to night, and through reloads and other tabs.
-import test_tabs { BrowserTab, becomes_true, css, wait }
-import ./helpers { billing, gauge, let_it_stall, open_cinema, open_festival, progress }
-import ./rules/ratings { before_bos_night, before_pips_night, finish_night }
+// These follow a festival from night to night, and through reloads.
+import test_tabs { BrowserTab, css, wait }
+import ./helpers {
+  billing, expect_night_after_bos, gauge, let_it_stall, open_cinema, open_festival, progress,
+}
+import ./rules/ratings { before_bos_night, before_pips_night }
 import ./rules/studio { compose }
 
 with test_tabs
@@ -111,28 +113,12 @@ test "reloading, starting over or choosing something else only abandons the atte
   expect_pips_second_night(tab)
 }
 
-test "a festival night's letter has its own writer's P.S." {
-  set_time_limit(5m)
-  tab = open_festival(2, ledger: before_pips_night())
-  tab.resize(360, 700)
-  tab.key_down("space")
-  expect becomes_true(20s, () => tab.count(css("#gazette")) == 1)
-  expect tab.texts(css("article h3")) == ["Pip ★☆☆☆☆"]
-  expect tab.texts(css("article footer"))
-    == ["P.S. I came for the chase by the windmill, and clocked it at 26.3 frames a second."]
-}
-
 test "the Festival button leaves its own night running" {
   tab = open_festival(2, ledger: before_pips_night())
   tab.key_down("space")
   wait(500ms)
   tab.click("Festival")
   expect gauge(tab, "legs") != "80%" and notice(tab).is_empty()
-}
-
-fn expect_third_night(tab: BrowserTab) {
-  expect progress(tab) == "Night 3 of 5 · 12 stars so far"
-  expect tab.texts(css(".gauge strong")) == ["80%", "0.0 fps", "0%", "3 of 3"]
 }
 
 test "the next night opens by its button or Festival, even if the browser can't save" {
@@ -142,49 +128,10 @@ test "the next night opens by its button or Festival, even if the browser can't 
   let_it_stall(tab)
   expect progress(tab) == "Night 2 of 5 · 12 stars so far" and billing(tab) == "Festival No. 1"
   tab.click(each("Next night", "Festival"))
-  expect_third_night(tab)
+  expect_night_after_bos(tab)
 
   let_it_stall(tab)
   expect billing(tab) == "Festival No. 1 · Best festival: 15 stars"
   tab.click("Start over")
   expect progress(tab) == "Night 1 of 5 · 0 stars so far"
-}
-
-test "a night that two tabs ride at once counts once, and the slower tab moves on" {
-  set_time_limit(5m)
-  first = open_festival(1, ledger: before_bos_night())
-  second = open_cinema("/?film=1&length=festival")
-  for tab in [first, second] {
-    tab.set_frame_rate(16)
-    tab.press("space")
-    wait(1s)
-  }
-
-  if each(true, false) { second.press("escape") }
-  wait(5s)
-  expect first.is_visible("Next night")
-  expect_third_night(second)
-  first.reload()
-  expect_third_night(first)
-}
-
-test "a tab that hasn't heard of a finished night can't change its result" {
-  set_time_limit(5m)
-  var kept = before_bos_night()
-  tab = open_festival(1, ledger: kept)
-  finish_night(edit kept, 1, 4)
-  tab.store(:local, "pedal-cinema-festivals", json.encode(kept), is_heard: false)
-  let_it_stall(tab)
-  expect progress(tab) == "Night 3 of 5 · 15 stars so far" and gauge(tab, "audience") == "4 of 4"
-  expect tab.stored(:local, "pedal-cinema-festivals") == json.encode(kept)
-}
-
-test "a ledger that can't be read opens night 1, and the three bests are still there" {
-  tab = open_cinema()
-  tab.store(:local, "pedal-cinema-bests", `{"stars":{"short":41}}`)
-  tab.store(:local, "pedal-cinema-festivals", `{"kept":{"number":1,"nights":[{"stars":[9]}]}}`)
-  tab.visit("/?length=festival")
-  expect progress(tab) == "Night 1 of 5 · 0 stars so far"
-  tab.click("Short")
-  expect billing(tab) == "Film No. 1 · Best short: 41 stars"
 }

@@ -1,5 +1,6 @@
 import test_tabs { BrowserTab, becomes_true, css, wait }
-import ./helpers { let_it_stall, open_cinema, ride_until, running_order }
+import ./helpers { let_it_stall, open_cinema, open_festival, ride_until, running_order }
+import ./rules/ratings { before_pips_night }
 import ./rules/riders { uneven_ride }
 import ./rules/villagers { villagers }
 
@@ -166,4 +167,15 @@ test "on a small phone, each P.S. is whole, and under its own writer's sign-off"
   }
 
   expect not tab.overflows_horizontally(css("html"))
+}
+
+test "a festival night's letter has its own writer's P.S." {
+  set_time_limit(5m)
+  tab = open_festival(2, ledger: before_pips_night())
+  tab.resize(360, 700)
+  tab.key_down("space")
+  expect becomes_true(20s, () => tab.count(css("#gazette")) == 1)
+  expect tab.texts(css("article h3")) == ["Pip ★☆☆☆☆"]
+  expect tab.texts(css("article footer"))
+    == ["P.S. I came for the chase by the windmill, and clocked it at 26.3 frames a second."]
 }

@@ -93,3 +93,9 @@ pub fn running_order(tab: BrowserTab) -> List<Text> {
   scenes = tab.name_of(css("#strip")).strip_prefix("The film strip: ") else panic("no film")
   scenes.split_text(", ").list().map(name => "{name}")
 }
+
+// This follows `before_bos_night`, once Baker Bo has walked out of night 2.
+pub fn expect_night_after_bos(tab: BrowserTab) {
+  expect progress(tab) == "Night 3 of 5 · 12 stars so far"
+  expect tab.texts(css(".gauge strong")) == ["80%", "0.0 fps", "0%", "3 of 3"]
+}

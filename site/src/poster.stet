@@ -28,7 +28,7 @@ pub view Poster() {
       :paused => {
         <h2>"Intermission"</h2>
         <p>"Everyone is waiting politely. Pedal to go on."</p>
-        <Encore/>
+        <button on.click={cinema.restart_show()}>"Start over"</button>
       }
       :over => {
         <h2>{paper.headline}</h2>
@@ -44,9 +44,11 @@ pub view Poster() {
 }
 
 view Encore() {
-  live goes_on = cinema.phase == :over and cinema.festival is some(it) and not it.has_ended()
-
-  <button on.click={cinema.rewind()}>
-    if @goes_on { "Next night" } else { "Start over" }
-  </button>
+  match cinema.bill {
+    :single(_) => <button on.click={cinema.restart_show()}>"Start over"</button>
+    :festival(it) if it.has_ended() => <button on.click={cinema.begin_festival_afresh()}>
+      "Start over"
+    </button>
+    :festival(_) => <button on.click={cinema.open_next_night()}>"Next night"</button>
+  }
 }

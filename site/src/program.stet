@@ -2,13 +2,20 @@
 import icons { Icon }
 import ./cinema
 import ./rules/studio { Length }
+import ./saved_bests
+import ./saved_festivals
+
+live best_stars: Int? = match cinema.bill {
+  :single(length) => saved_bests.best_of(length)
+  :festival(_) => saved_festivals.ledger.best_total
+}
 
 pub view Program() {
   <div class="program">
     <p class="billing">
       if cinema.festival is none { "Film" } else { "Festival" }
       " No. {cinema.number}"
-      if cinema.best_stars is some(stars) { " · Best {cinema.bill.name()}: {stars} stars" }
+      if @best_stars is some(stars) { " · Best {cinema.bill.name()}: {stars} stars" }
     </p>
     <div class="segmented" role="group" aria-label="Length">
       for length in Length.all {
