@@ -297,7 +297,7 @@ test "the prickly colonel's bench empties while the saintly vicar is still on hi
   expect color_in(tab, "#stage", 470, 372) == solid(168, 69, 60)
   expect color_in(tab, "#stage", 488, 416) == solid(127, 209, 160)
 
-  // The wheel never gets going, and that costs everyone 60 of their goodwill each second.
+  // The wheel never gets going, and that costs everyone 60 of their patience each second.
   tab.press("space")
   wait(5500ms)
   expect gauge(tab, "audience") == "3 of 12"

@@ -24,7 +24,7 @@ pub fn paint_crowd(pen: Pen, layout: Layout, show: Show, seconds: F64, seconds_g
         }
 
         paint_bench(pen, name, is_taken: true)
-        paint_patience(pen, spectator.mood())
+        paint_patience(pen, spectator.share_of_patience())
         people.paint_seated(pen, villager, face, gaze, seconds + F64(seat))
       } else {
         paint_bench(pen, name, is_taken: false)
@@ -65,10 +65,10 @@ fn paint_bench(pen: Pen, name: Str?, is_taken: Bool) {
 }
 
 // Under each spectator is a bar for the patience that's left.
-fn paint_patience(pen: Pen, mood: F64) {
-  color = if mood > 0.6 { "#7fd1a0" } else if mood > 0.3 { "#f0b455" } else { "#f2705f" }
+fn paint_patience(pen: Pen, share: F64) {
+  color = if share > 0.6 { "#7fd1a0" } else if share > 0.3 { "#f0b455" } else { "#f2705f" }
   pen.rect("#0c1819", -22, 4, 44, 4, radius: 2)
-  pen.rect(color, -22, 4, 44 * mood, 4, radius: 2)
+  pen.rect(color, -22, 4, 44 * share, 4, radius: 2)
 }
 
 fn paint_leaving(pen: Pen, seat: Int, seconds: F64) {

@@ -142,7 +142,7 @@ spec fn is_last_resort(writer: Spectator, impression: Impression) -> Bool {
 }
 
 spec fn cost_of(writer: Spectator, scene: Int, fault: Impression) -> Int {
-  looks_at(writer, writer.seen, scene, fault) * -fault.goodwill
+  looks_at(writer, writer.seen, scene, fault) * -fault.patience_change
 }
 
 spec fn is_lasting_fault(writer: Spectator, sight: Sight) -> Bool {
@@ -184,10 +184,10 @@ spec fn looks_at(writer: Spectator, sights: [Sight], scene: Int, impression: Imp
   sights.count(sight => sight.scene == scene and writer.tastes.judge(sight) == impression)
 }
 
-// How far those looks moved the writer's goodwill. If there were too few, they count for nothing.
+// How far those looks moved the writer's patience. If there were too few, they count for nothing.
 spec fn weight_of(writer: Spectator, sights: [Sight], scene: Int, impression: Impression) -> Int {
   looks = looks_at(writer, sights, scene, impression)
-  if looks >= 5 { looks * impression.goodwill.abs() } else { 0 }
+  if looks >= 5 { looks * impression.patience_change.abs() } else { 0 }
 }
 
 spec fn weight_like(writer: Spectator, sights: [Sight], sight: Sight) -> Int {
@@ -251,7 +251,7 @@ fn low_point(writer: Spectator) -> Sight? {
   most_memorable(writer, faults)
 }
 
-// Picks a sight from whichever scene and impression moved the writer's goodwill the most in all.
+// Picks a sight from whichever scene and impression moved the writer's patience the most in all.
 // A tie goes to the one that was seen first.
 fn most_memorable(writer: Spectator, sights: [Sight]) -> Sight? {
   claim if result is some(sight) { sights.has(sight) }
@@ -278,7 +278,7 @@ fn most_memorable(writer: Spectator, sights: [Sight]) -> Sight? {
 
     impression = writer.tastes.judge(sight)
     count = looks.get((sight.scene, impression)) else 0
-    weight = count * impression.goodwill.abs()
+    weight = count * impression.patience_change.abs()
     if count >= fewest_looks and weight > best_weight {
       best = sight
       best_weight = weight

@@ -23,7 +23,7 @@ test "someone who sits through the last frame has stayed to the end, however cro
 
   // The film runs out just as a look is due, and one more rushed look would be too many.
   expect show.reel.has_run_out and show.ticks % ticks_per_look == 0
-  expect show.audience.any(spectator => spectator.goodwill <= 10)
+  expect show.audience.any(spectator => spectator.patience <= 10)
   expect show.seated_count() == 12
 }
 

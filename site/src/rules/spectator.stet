@@ -8,7 +8,7 @@ pub type Spectator {
   // A seat is a villager's own bench, numbered in the guest list's order, whoever else has come.
   pub readonly seat: Int,
   pub readonly tastes: Tastes,
-  pub readonly goodwill: Int,
+  pub readonly patience: Int,
   // These are the looks that they took with their eyes open.
   pub readonly seen: List<Sight> = [],
   // These are the scenes in which they nodded off.
@@ -18,11 +18,11 @@ pub type Spectator {
   drowsiness: Int = 0,
   nap_left: Int = 0,
 }
-  // Goodwill, and so the decision to leave, comes from their tastes and what they saw, and from
+  // Patience, and so the decision to leave, comes from their tastes and what they saw, and from
   // nothing else.
-  claim @goodwill == goodwill_after(@tastes, @seen)
+  claim @patience == patience_after(@tastes, @seen)
   // Anyone who has left did so over the last thing that they saw, which was in their last scene.
-  claim if @goodwill <= 0 {
+  claim if @patience <= 0 {
     @seen.last() is some(sight)
       and sight.scene == @last_scene
       and @tastes.judge(sight).is_complaint()
@@ -36,17 +36,17 @@ pub type Spectator {
   claim if @nap_left > 0 { @seen.last() is some(sight) and @naps.last() == sight.scene }
   claim 0 <= @nap_left <= nap_length
   // Nobody nods off as they walk out, so a review can't tell of a nap that never began.
-  claim @goodwill > 0 or @nap_left == 0
+  claim @patience > 0 or @nap_left == 0
   // Someone who has left stays as they were, whatever method is added later.
   claim every method {
-    if old @goodwill <= 0 { identical(self, old self) }
+    if old @patience <= 0 { identical(self, old self) }
   }
 
-// Each sight adds to someone's goodwill or takes from it, and it never exceeds their patience.
-spec fn goodwill_after(tastes: Tastes, seen: [Sight]) -> Int {
-  latest = seen.last() else return tastes.temper.patience
-  before = goodwill_after(tastes, seen[..seen.size - 1])
-  min(before + tastes.judge(latest).goodwill, tastes.temper.patience)
+// Each sight adds to someone's patience or takes from it, and it never goes above full.
+spec fn patience_after(tastes: Tastes, seen: [Sight]) -> Int {
+  latest = seen.last() else return tastes.temper.full_patience
+  before = patience_after(tastes, seen[..seen.size - 1])
+  min(before + tastes.judge(latest).patience_change, tastes.temper.full_patience)
 }
 
 // How many looks they've been in their seat for, awake or asleep.
@@ -59,13 +59,13 @@ pub fn Spectator.new(tastes: Tastes, seat: Int) -> Spectator {
   claim result.tastes == tastes and result.naps.is_empty() and not result.is_asleep()
   claim result.seat == seat
 
-  Spectator { seat, tastes, goodwill: tastes.temper.patience }
+  Spectator { seat, tastes, patience: tastes.temper.full_patience }
 }
 
 pub fn Spectator.has_left(self) -> Bool {
-  claim result == (goodwill_after(@tastes, @seen) <= 0)
+  claim result == (patience_after(@tastes, @seen) <= 0)
 
-  @goodwill <= 0
+  @patience <= 0
 }
 
 pub fn Spectator.is_asleep(self) -> Bool {
@@ -77,7 +77,9 @@ pub fn Spectator.is_asleep(self) -> Bool {
 pub fn Spectator.is_watching(self) -> Bool { not @has_left() and not @is_asleep() }
 
 // How much of their patience they have left, from 0 to 1.
-pub fn Spectator.mood(self) -> F64 { F64(max(@goodwill, 0)) / F64(@tastes.temper.patience) }
+pub fn Spectator.share_of_patience(self) -> F64 {
+  F64(max(@patience, 0)) / F64(@tastes.temper.full_patience)
+}
 
 pub fn Spectator.watch(edit self, sight: Sight) {
   proved require sight.scene >= @last_scene
@@ -113,9 +115,9 @@ pub fn Spectator.watch(edit self, sight: Sight) {
 
   impression = @tastes.judge(sight)
   @seen.push(sight)
-  @goodwill = min(@goodwill + impression.goodwill, @tastes.temper.patience)
+  @patience = min(@patience + impression.patience_change, @tastes.temper.full_patience)
   @drowsiness = max(@drowsiness + impression.drowsiness, 0)
-  if @goodwill > 0 and @drowsiness >= nods_off_at(@tastes) {
+  if @patience > 0 and @drowsiness >= nods_off_at(@tastes) {
     @drowsiness = 0
     @nap_left = nap_length
     @naps.push(sight.scene)

@@ -24,21 +24,21 @@ test "a prickly spectator leaves at the twentieth rushed look, and a saintly one
   expect prickly.has_left() and prickly.last_scene == 0 and prickly.seen.size == 20
 }
 
-test "a good stretch wins goodwill back, but it can't be saved up" {
+test "a good stretch wins patience back, but it can't be saved up" {
   var spectator = Spectator(critic, seat: 0)
   sit_through(edit spectator, rushed, looks: 10)
   sit_through(edit spectator, perfect, looks: 5)
-  expect spectator.goodwill == 130
+  expect spectator.patience == 130
   sit_through(edit spectator, perfect, looks: 100)
-  expect spectator.goodwill == 200
+  expect spectator.patience == 200
 }
 
 test "a sleepy spectator nods off at a dragging scene, and holds nothing against you while asleep" {
   var spectator = Spectator(Tastes { ..critic, is_sleepy: true }, seat: 0)
   sit_through(edit spectator, dragging, looks: 15)
-  expect spectator.is_asleep() and spectator.naps == [0] and spectator.goodwill == 50
+  expect spectator.is_asleep() and spectator.naps == [0] and spectator.patience == 50
   sit_through(edit spectator, Sight { ..rushed, speed: 0, brightness: 0 }, looks: 30)
-  expect not spectator.is_asleep() and spectator.goodwill == 50
+  expect not spectator.is_asleep() and spectator.patience == 50
 }
 
 test "a nap belongs to the scene where it began, even if it lasts into the next" {
@@ -59,7 +59,7 @@ test "a dull scene puts the sleepy to sleep in 3 seconds, and anyone else in 9" 
   expect spectator.is_asleep()
 }
 
-test "each kind of sight costs or earns so much goodwill" {
+test "each kind of sight costs or earns so much patience" {
   (sight, change) = each(
     (Sight { ..rushed, speed: 0 }, -12),
     (dragging, -10),
@@ -76,5 +76,5 @@ test "each kind of sight costs or earns so much goodwill" {
   var spectator = Spectator(Tastes { ..critic, pace: :brisk, temper: :fair }, seat: 0)
   sit_through(edit spectator, dragging, looks: 1)
   sit_through(edit spectator, sight, looks: 1)
-  expect spectator.goodwill == 270 + change
+  expect spectator.patience == 270 + change
 }

@@ -19,8 +19,8 @@ pub table Eyes | needs: Percent {
   weak         | 65
 }
 
-// Patience is the goodwill that someone arrives with, and the most that they can hold.
-pub table Temper | patience: Int {
+// Someone arrives with their full patience, and can't hold more.
+pub table Temper | full_patience: Int {
   prickly        | 200
   fair           | 280
   saintly        | 380
@@ -35,28 +35,28 @@ pub data Tastes {
   is_sleepy: Bool = false,
 }
 
-pub table Impression | goodwill: Int | drowsiness: Int {
-  stalled            | -12           | 0
-  too_dark           | -8            | 4
-  too_slow           | -10           | 3
-  too_fast           | -10           | -4
-  waiting            | 0             | 0
-  content            | 0             | 1
-  bored              | 1             | 3
-  tickled            | 2             | -4
-  pleased            | 3             | -1
-  delighted          | 6             | -4
+pub table Impression | patience_change: Int | drowsiness: Int {
+  stalled            | -12                  | 0
+  too_dark           | -8                   | 4
+  too_slow           | -10                  | 3
+  too_fast           | -10                  | -4
+  waiting            | 0                    | 0
+  content            | 0                    | 1
+  bored              | 1                    | 3
+  tickled            | 2                    | -4
+  pleased            | 3                    | -1
+  delighted          | 6                    | -4
 }
 
 pub fn Impression.is_complaint(self) -> Bool {
   claim result == (self is :stalled | :too_dark | :too_slow | :too_fast)
 
-  @goodwill < 0
+  @patience_change < 0
 }
 
 pub fn Impression.is_enjoyment(self) -> Bool {
-  // Boredom earns a point of goodwill, and anything that's enjoyed earns more.
-  claim result == (@goodwill > 1)
+  // Boredom earns a point of patience, and anything that's enjoyed earns more.
+  claim result == (@patience_change > 1)
 
   self is :tickled | :pleased | :delighted
 }
@@ -112,6 +112,6 @@ pub proof fn judged_on_its_merits(tastes: Tastes, sight: Sight, scene: Int, brig
   require brighter >= sight.brightness
 
   claim tastes.judge(Sight { ..sight, scene }) == tastes.judge(sight)
-  claim tastes.judge(Sight { ..sight, brightness: brighter }).goodwill
-    >= tastes.judge(sight).goodwill
+  claim tastes.judge(Sight { ..sight, brightness: brighter }).patience_change
+    >= tastes.judge(sight).patience_change
 }

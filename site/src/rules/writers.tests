@@ -33,5 +33,5 @@ pub fn stars_and_words(writer: Spectator) -> (Stars, Text) {
 // What a fault in a scene cost someone in all.
 pub fn cost(writer: Spectator, scene: Int, fault: Impression) -> Int {
   looks = writer.seen.count(sight => sight.scene == scene and writer.tastes.judge(sight) == fault)
-  -fault.goodwill * looks
+  -fault.patience_change * looks
 }
