@@ -40,26 +40,7 @@ pub fn postscript_by(writer: Spectator, film: Film) -> Postscript? {
   // A review never mentions a scene that played after its writer left, and a P.S. is part of one.
   if writer.has_left() and scene > writer.last_scene { return none }
 
-  looks = writer.seen.filter(sight => sight.scene == scene and not sight.is_card)
-  Postscript { scene, tenths: average_speed(looks) }
-}
-
-// No other scene of that kind is longer, and no earlier one is as long.
-spec fn is_longest(scenes: [Scene], kind: Kind, at: Int) -> Bool {
-  scenes.get(at) is some(scene) and scene.kind == kind and every i, rival in scenes {
-    lead = (scene.end - scene.start) - (rival.end - rival.start)
-    rival.kind != kind or lead > 0 or (lead == 0 and at <= i)
-  }
-}
-
-spec fn looks_at_action(writer: Spectator, scene: Int) -> [Sight] {
-  writer.seen.filter(sight => sight.scene == scene and not sight.is_card)
-}
-
-// The true average is at most half a tenth below this, and less than half a tenth above it.
-spec fn is_average(tenths: Int, looks: [Sight]) -> Bool {
-  total = looks.sum(sight => Int(sight.speed))
-  (tenths * 100 - 50) * looks.size <= total < (tenths * 100 + 50) * looks.size
+  Postscript { scene, tenths: average_speed(writer.action_seen(scene)) }
 }
 
 // A tie goes to the earlier scene.
@@ -92,4 +73,24 @@ fn average_speed(looks: [Sight]) -> Int? {
   if looks.is_empty() { return none }
   total = looks.sum(sight => Int(sight.speed))
   (total + looks.size * tenth / 2) / (looks.size * tenth)
+}
+
+// The rest are the terms of the claims above. They never run, and call none of this code.
+
+// No other scene of that kind is longer, and no earlier one is as long.
+spec fn is_longest(scenes: [Scene], kind: Kind, at: Int) -> Bool {
+  scenes.get(at) is some(scene) and scene.kind == kind and every i, rival in scenes {
+    lead = (scene.end - scene.start) - (rival.end - rival.start)
+    rival.kind != kind or lead > 0 or (lead == 0 and at <= i)
+  }
+}
+
+spec fn looks_at_action(writer: Spectator, scene: Int) -> [Sight] {
+  writer.seen.filter(sight => sight.scene == scene and not sight.is_card)
+}
+
+// The true average is at most half a tenth below this, and less than half a tenth above it.
+spec fn is_average(tenths: Int, looks: [Sight]) -> Bool {
+  total = looks.sum(sight => Int(sight.speed))
+  (tenths * 100 - 50) * looks.size <= total < (tenths * 100 + 50) * looks.size
 }

@@ -1,4 +1,13 @@
 // What a review says about which scenes. wording.stet puts it into words.
+//
+// It tells of its writer's first nap, their low point and where they left, and then of the high
+// point among the other scenes. The code is in that order. Its `claim`, `spec`, `prove` and
+// `invariant` lines are for the prover and never run, and review_terms.stet explains the words that
+// they use.
+import ./review_terms {
+  cost_of, could_praise, is_lasting_fault, is_praise_as_strong, is_truthful, is_worst_fault,
+  is_worth_telling, looks_at, was_mostly_faulted, weight_like,
+}
 import ./spectator { Spectator }
 import ./tastes { Impression, Sight }
 
@@ -89,6 +98,7 @@ pub fn review_by(writer: Spectator) -> Review {
   var remarks = List<Remark>()
   if writer.naps.first() is some(scene) { remarks.push(Remark { scene, point: :nap }) }
   if writer.has_left() {
+    // If no fault lasted a second, a leaver blames their last look.
     sight = low_point(writer) else writer.seen[writer.seen.size - 1]
     fault = writer.tastes.judge(sight)
     if sight.scene == writer.last_scene {
@@ -109,89 +119,24 @@ pub fn review_by(writer: Spectator) -> Review {
   Review { stars: stars_from(writer), remarks }
 }
 
-spec fn is_truthful(remark: Remark, writer: Spectator) -> Bool {
-  match remark.point {
-    :nap => writer.naps.has(remark.scene)
-    :praise(impression) => impression.is_enjoyment() and felt(writer, remark.scene, impression)
-    :complaint(impression) | :walkout(impression) =>
-      impression.is_complaint() and felt(writer, remark.scene, impression)
-    :departure => writer.has_left() and remark.scene == writer.last_scene
+// The fault that cost most, of those that lasted a second.
+fn low_point(writer: Spectator) -> Sight? {
+  claim if result is some(worst) {
+    is_worst_fault(writer, worst.scene, writer.tastes.judge(worst))
   }
-}
 
-spec fn felt(writer: Spectator, scene: Int, impression: Impression) -> Bool {
-  writer.seen.any(sight => sight.scene == scene and writer.tastes.judge(sight) == impression)
-}
-
-spec fn is_worth_telling(remark: Remark, writer: Spectator) -> Bool {
-  match remark.point {
-    :nap => writer.naps.first() == remark.scene
-    :walkout(impression) => remark.scene == writer.last_scene
-      and (is_worst_fault(writer, remark.scene, impression) or is_last_resort(writer, impression))
-    :complaint(impression) => is_worst_fault(writer, remark.scene, impression)
-      and (not writer.has_left() or remark.scene < writer.last_scene)
-    :praise(_) | :departure => true
+  claim every sight in writer.seen {
+    if is_lasting_fault(writer, sight) { result is not none }
   }
-}
 
-// The last look takes the blame only if no fault lasted a second.
-spec fn is_last_resort(writer: Spectator, impression: Impression) -> Bool {
-  writer.seen.last() is some(last_straw)
-    and impression == writer.tastes.judge(last_straw)
-    and writer.seen.all(sight => not is_lasting_fault(writer, sight))
-}
+  faults = writer.seen.filter(sight => writer.tastes.judge(sight).is_complaint())
 
-spec fn cost_of(writer: Spectator, scene: Int, fault: Impression) -> Int {
-  looks_at(writer, writer.seen, scene, fault) * -fault.patience_change
-}
-
-spec fn is_lasting_fault(writer: Spectator, sight: Sight) -> Bool {
-  impression = writer.tastes.judge(sight)
-  impression.is_complaint() and looks_at(writer, writer.seen, sight.scene, impression) >= 5
-}
-
-spec fn is_worst_fault(writer: Spectator, scene: Int, impression: Impression) -> Bool {
-  looks_at(writer, writer.seen, scene, impression) >= 5 and every rival in writer.seen {
-    if is_lasting_fault(writer, rival) {
-      weight_like(writer, writer.seen, rival) <= weight_of(writer, writer.seen, scene, impression)
-    }
+  // Leaving out the other impressions takes nothing from the weight of a fault.
+  prove every sight in faults {
+    weight_like(writer, faults, sight) == weight_like(writer, writer.seen, sight)
   }
-}
 
-// Of their looks past the scene's title card, more had a fault of some kind than had none.
-spec fn was_mostly_faulted(writer: Spectator, scene: Int) -> Bool {
-  looks = writer.seen.filter(sight => sight.scene == scene and not sight.is_card)
-  looks.count(sight => writer.tastes.judge(sight).is_complaint())
-    > looks.count(sight => not writer.tastes.judge(sight).is_complaint())
-}
-
-spec fn could_praise(writer: Spectator, sight: Sight, remarks: [Remark]) -> Bool {
-  impression = writer.tastes.judge(sight)
-  impression.is_enjoyment()
-    and looks_at(writer, writer.seen, sight.scene, impression) >= 5
-    and not was_mostly_faulted(writer, sight.scene)
-    and remarks.all(remark => remark.scene != sight.scene or remark.point is :praise(_))
-}
-
-spec fn is_praise_as_strong(remark: Remark, writer: Spectator, rival: Sight) -> Bool {
-  remark.point is :praise(impression)
-    and weight_of(writer, writer.seen, remark.scene, impression)
-      >= weight_like(writer, writer.seen, rival)
-}
-
-// How many of these sights were of that scene, and made that impression.
-spec fn looks_at(writer: Spectator, sights: [Sight], scene: Int, impression: Impression) -> Int {
-  sights.count(sight => sight.scene == scene and writer.tastes.judge(sight) == impression)
-}
-
-// How far those looks moved the writer's patience. If there were too few, they count for nothing.
-spec fn weight_of(writer: Spectator, sights: [Sight], scene: Int, impression: Impression) -> Int {
-  looks = looks_at(writer, sights, scene, impression)
-  if looks >= 5 { looks * impression.patience_change.abs() } else { 0 }
-}
-
-spec fn weight_like(writer: Spectator, sights: [Sight], sight: Sight) -> Int {
-  weight_of(writer, sights, sight.scene, writer.tastes.judge(sight))
+  most_memorable(writer, faults)
 }
 
 // The best of the scenes that weren't spoiled, and that none of the other remarks is about.
@@ -224,31 +169,13 @@ fn high_point(writer: Spectator, others: [Remark]) -> Sight? {
   most_memorable(writer, enjoyed)
 }
 
-// Every kind of fault counts toward this, and exactly half of the looks isn't enough.
+// A scene is spoiled for someone who mostly found fault with its action. Every kind of fault counts
+// toward that, and exactly half of the looks isn't enough.
 fn is_spoiled(writer: Spectator, scene: Int) -> Bool {
   claim result == was_mostly_faulted(writer, scene)
 
-  looks = writer.seen.filter(sight => sight.scene == scene and not sight.is_card)
+  looks = writer.action_seen(scene)
   2 * looks.count(sight => writer.tastes.judge(sight).is_complaint()) > looks.size
-}
-
-fn low_point(writer: Spectator) -> Sight? {
-  claim if result is some(worst) {
-    is_worst_fault(writer, worst.scene, writer.tastes.judge(worst))
-  }
-
-  claim every sight in writer.seen {
-    if is_lasting_fault(writer, sight) { result is not none }
-  }
-
-  faults = writer.seen.filter(sight => writer.tastes.judge(sight).is_complaint())
-
-  // Leaving out the other impressions takes nothing from the weight of a fault.
-  prove every sight in faults {
-    weight_like(writer, faults, sight) == weight_like(writer, writer.seen, sight)
-  }
-
-  most_memorable(writer, faults)
 }
 
 // Picks a sight from whichever scene and impression moved the writer's patience the most in all.

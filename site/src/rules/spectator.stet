@@ -81,6 +81,11 @@ pub fn Spectator.share_of_patience(self) -> F64 {
   F64(max(@patience, 0)) / F64(@tastes.temper.full_patience)
 }
 
+// The looks that they took at a scene past its title card.
+pub fn Spectator.action_seen(self, scene: Int) -> List<Sight> {
+  @seen.filter(sight => sight.scene == scene and not sight.is_card)
+}
+
 pub fn Spectator.watch(edit self, sight: Sight) {
   proved require sight.scene >= @last_scene
 
