@@ -29,6 +29,26 @@ test "a show that never gets going has twelve bad reviews, all of its first scen
   expect tab.is_focused(css("#gazette"))
 }
 
+test "README.md's first show gets the paper that it says" {
+  set_time_limit(5m)
+  tab = open_cinema("/?film=1&length=short")
+  tab.resize(360, 700)
+  tab.set_frame_rate(50)
+  tab.key_down("space")
+  wait(15.1s)
+  tab.key_up("space")
+  tab.click("Read the reviews")
+  expect tab.texts(css("#gazette h2, #gazette .summary, article:first-child > :not(canvas)")) == [
+    "Film plays to empty benches",
+    "“The Revenge of Doctor Pudding”: "
+      + "Nobody stayed to the end, and the reviews add up to 12 stars out of 60.",
+    "Col. Gruff ★☆☆☆☆",
+    "The speech at the station was so fast that it might have been an auction. "
+      + "I went home during the pie fight in the high street. We pedaled better in the army.",
+    "P.S. I came for the speech at the station, and clocked it at 27.8 frames a second.",
+  ]
+}
+
 test "the paper doesn't praise a speech that began well and then stalled" {
   set_time_limit(120s)
   tab = open_cinema()
