@@ -1,4 +1,4 @@
-import test_tabs { BrowserTab, becomes_true, css, wait }
+import test_tabs { becomes_true, css, wait }
 import ./helpers { let_it_stall, open_cinema, open_festival, ride_until, running_order }
 import ./rules/ratings { before_pips_night }
 import ./rules/riders { uneven_ride }

@@ -1,4 +1,4 @@
-import test_tabs { css, wait }
+import test_tabs { wait }
 import ./helpers { billing, gauge, open_cinema, running_order }
 
 with test_tabs
